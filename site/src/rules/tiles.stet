@@ -1,0 +1,39 @@
+// The tiles that a town's map is written in, and what it's like to ride from one to the next.
+
+pub type Ground = road | pavement | cobbles | grass | platform | strip
+
+pub table Tile | symbol: u8 | ground: Ground {
+  road         | '.'        | :road
+  lane         | '-'        | :road
+  avenue       | '|'        | :road
+  car          | 'C'        | :road
+  pavement     | ','        | :pavement
+  bollard      | 'o'        | :pavement
+  tree         | 'T'        | :pavement
+  house        | '#'        | :pavement
+  water        | '~'        | :pavement
+  cobbles      | ':'        | :cobbles
+  stall        | 'M'        | :cobbles
+  grass        | ';'        | :grass
+  hedge        | '%'        | :grass
+  park_tree    | 'Y'        | :grass
+  platform     | '='        | :platform
+  door         | 'D'        | :platform
+  bench        | 'B'        | :platform
+  strip        | '!'        | :strip
+}
+
+pub fn Tile.from_symbol(symbol: u8) -> Tile? { Tile.all.first_where(tile => tile.symbol == symbol) }
+
+// How hard the front wheel is hit as it passes from one tile to another, where a curb is 1.
+pub table roughness(from: Ground, to: Ground) -> F64 {
+  :road  | :road    => 0.0
+  :road  | _        => 1.0
+  _      | :road    => 1.0
+  :strip | :strip   => 0.0
+  _      | :strip   => 1.4
+  _      | :cobbles => 0.3
+  _      | _        => 0.0
+}
+
+claim every tile: Tile { Tile.from_symbol(tile.symbol) == tile }
