@@ -17,9 +17,18 @@ const rear_inertia = 500.0
 // `impact` is the speed that was lost to a wall.
 pub data Landing { motion: Motion, impact: F64 }
 
+// Walls fold nothing, though they can swing a frame that's already hinged.
+spec fn is_folded_like(bike: Bike, other: Bike, is_hinged: Bool) -> Bool {
+  identical(bike.stem_fold, other.stem_fold)
+    and identical(bike.seat_fold, other.seat_fold)
+    and (is_hinged or identical(bike.bend, other.bend))
+}
+
 // Makes as much of the wanted move as the solids allow.
 pub fn land(from: Motion, wanted: Motion, stance: Stance, solids: [Solid]) -> Landing {
   claim if from.bike.is_clear_of(solids) { result.motion.bike.is_clear_of(solids) }
+  claim is_folded_like(result.motion.bike, from.bike, stance == :hinged)
+    or is_folded_like(result.motion.bike, wanted.bike, stance == :hinged)
 
   is_hinged = stance == :hinged
   bike = find_room(from.bike, wanted.bike, is_hinged, solids)
@@ -47,6 +56,7 @@ fn share_blocked(from: Bike, to: Bike, wanted: Motion) -> F64 {
 // Tries the whole move, then the move with no change of shape, and then the change of shape alone.
 fn find_room(from: Bike, wanted: Bike, is_hinged: Bool, solids: [Solid]) -> Bike {
   claim result.is_clear_of(solids) or identical(result, from)
+  claim is_folded_like(result, from, is_hinged) or is_folded_like(result, wanted, is_hinged)
 
   vicinity = around(from.hinge, reach + longest_move)
   nearby = solids.filter(solid => solid.bounds().meets(vicinity))
@@ -65,6 +75,8 @@ fn find_room(from: Bike, wanted: Bike, is_hinged: Bool, solids: [Solid]) -> Bike
 }
 
 fn nudged_out(start: Bike, is_hinged: Bool, solids: [Solid]) -> Bike {
+  claim is_folded_like(result, start, is_hinged)
+
   var bike = start
   for _ in 0..most_nudges {
     (contact, is_front) = deepest_contact(bike, solids) else break

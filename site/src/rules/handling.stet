@@ -2,7 +2,7 @@
 // is 120 units wide.
 import math { pi }
 import ./bike { Bike, widest_swing }
-import ./latch { Latch, ticks_per_second }
+import ./latch { Jolt, Latch, ticks_per_second }
 import ./tiles { Ground }
 import ./vector { approach, direction, turn_between }
 
@@ -36,8 +36,22 @@ const backing_speed = 200.0
 const front_crab = 0.2
 const rear_crab = 0.9
 
+pub fn Latches.open_count(self) -> Int { [@frame, @stem, @seat].count(latch => latch.is_open()) }
+
 pub fn Latches.are_all_open(self) -> Bool {
   @frame.is_open() and @stem.is_open() and @seat.is_open()
+}
+
+// Whether nothing is folded that has its latch shut.
+pub spec fn Latches.hold_up(self, bike: Bike) -> Bool {
+  (@frame.is_open() or bike.bend == 0.0)
+    and (@stem.is_open() or bike.stem_fold == 0.0)
+    and (@seat.is_open() or bike.seat_fold == 0.0)
+}
+
+// One jolt shakes all three.
+pub fn Latches.after(self, jolt: Jolt) -> Latches {
+  Latches { frame: @frame.after(jolt), stem: @stem.after(jolt), seat: @seat.after(jolt) }
 }
 
 pub fn Latches.stance(self, is_bursting: Bool) -> Stance {
@@ -54,6 +68,10 @@ pub fn Motion.next(
   stance: Stance,
   ground: Ground,
 ) -> Motion {
+  claim if latches.hold_up(@bike) and (latches.frame.is_open() or stance is :straight | :bursting) {
+    latches.hold_up(result.bike)
+  }
+
   // Folded handlebars are slow to answer.
   response = if latches.stem.is_open() { 5.5 } else { 9.0 }
   steer = approach(@steer, controls.steer.clamp(-1.0, 1.0), response * tick)

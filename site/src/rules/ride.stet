@@ -1,0 +1,133 @@
+// One ride to the station, a tick at a time. Only `Ride.step` can change one, so its claims and the
+// type's hold however the page drives it.
+import ./bike { Bike }
+import ./carriage { is_aboard }
+import ./collision
+import ./handling { Controls, Latches, Motion, Stance }
+import ./latch { Jolt, hardest_jolt, is_fair, shut_with, ticks_per_second }
+import ./legs { Legs }
+import ./town { Town }
+import ./vector { Vector }
+
+// A burst doesn't do the frame's latch up very well.
+pub const relatched_hold = 20
+
+// In an ideal finish, the last latch lets go no longer than this before the bicycle is aboard.
+pub const longest_ideal_slide: Int = 2 * ticks_per_second
+
+const jolt_per_speed = 0.04
+
+// Losing this much speed at once is a crash, which jolts a little less than a curb.
+const crash_speed = 220.0
+const crash_roughness = 0.8
+
+pub type Outcome = riding | boarded | missed
+
+// `jolt` and `has_crashed` describe the latest tick. `slide` counts the ticks since the last latch
+// let go, and is none if one is still shut or there has been a crash.
+pub type Ride {
+  pub readonly town: Frozen<Town>,
+  pub readonly motion: Motion,
+  pub readonly latches: Latches,
+  pub readonly ticks_left: Int,
+  pub readonly legs: Legs = :fresh,
+  pub readonly jolt: Jolt = 0,
+  pub readonly has_crashed: Bool = false,
+  pub readonly slide: Int? = none,
+}
+  claim @motion.bike.is_clear_of(@town.solids)
+  claim @ticks_left >= 0
+  claim @latches.hold_up(@motion.bike)
+
+// Returns none if there's no room for the bicycle at the start.
+pub fn Ride.start(
+  take town: Frozen<Town>,
+  place: Vector,
+  course: F64,
+  latches: Latches,
+  seconds: u8,
+) -> Ride? {
+  bike = Bike { hinge: place, rear_angle: course }
+  if not bike.is_clear_of(town.solids) { return none }
+  Ride {
+    town,
+    motion: Motion { bike, course },
+    latches,
+    ticks_left: Int(seconds) * ticks_per_second,
+  }
+}
+
+pub fn Ride.stance(self) -> Stance { @latches.stance(@legs.is_bursting()) }
+
+// The shape alone decides this, and the latches have no say.
+pub fn Ride.outcome(self) -> Outcome {
+  claim (result == :boarded) == (every part in @motion.bike.parts() {
+    max(part.capsule.from.y, part.capsule.to.y) + part.capsule.radius <= -carriage.wall
+  })
+
+  if is_aboard(@motion.bike) { :boarded } else if @ticks_left == 0 { :missed } else { :riding }
+}
+
+// Whether the bicycle folded completely just as it slid aboard.
+pub fn Ride.is_ideal(self) -> Bool {
+  @outcome() == :boarded
+    and @motion.bike.is_folded()
+    and @slide is some(ticks)
+    and ticks <= longest_ideal_slide
+}
+
+pub fn jolt_of(speed: F64, roughness: F64) -> Jolt {
+  (speed.abs() * roughness * jolt_per_speed).round().to_int_clamped(0, hardest_jolt)
+}
+
+pub fn Ride.step(edit self, controls: Controls) {
+  spec was_riding = (old self).outcome() == :riding
+  claim if was_riding { @ticks_left == old @ticks_left - 1 } else { identical(self, old self) }
+  claim if was_riding { is_fair(old @latches.frame, @jolt, @latches.frame) }
+  claim if was_riding { is_fair(old @latches.stem, @jolt, @latches.stem) }
+  claim if was_riding { is_fair(old @latches.seat, @jolt, @latches.seat) }
+
+  // Only the frame's latch ever shuts again, and only in a burst.
+  claim if old @latches.frame.is_open() { @latches.frame.is_open() or @legs.is_bursting() }
+  claim if old @latches.stem.is_open() { @latches.stem.is_open() }
+  claim if old @latches.seat.is_open() { @latches.seat.is_open() }
+
+  if @outcome() != :riding { return }
+
+  legs = @legs.after(controls.burst)
+  landing = @move(controls, legs.is_bursting())
+  has_crashed = landing.impact >= crash_speed
+  jolt = @jolt_from(landing)
+
+  var latches = @latches.after(jolt)
+  has_let_go = latches.open_count() > @latches.open_count()
+  is_pulled_straight = legs.is_bursting() and not has_let_go and landing.motion.bike.bend == 0.0
+  if is_pulled_straight and latches.frame.is_open() { latches.frame = shut_with(relatched_hold) }
+
+  @slide = if has_crashed or not latches.are_all_open() {
+    none
+  } else if has_let_go {
+    0
+  } else {
+    @slide.map(ticks => ticks + 1)
+  }
+
+  @legs = if has_let_go { legs.startled() } else { legs }
+  (@motion, @latches, @jolt, @has_crashed) = (landing.motion, latches, jolt, has_crashed)
+  @ticks_left -= 1
+}
+
+fn Ride.move(self, controls: Controls, is_bursting: Bool) -> collision.Landing {
+  claim result.motion.bike.is_clear_of(@town.solids)
+  claim @latches.hold_up(result.motion.bike)
+
+  stance = @latches.stance(is_bursting)
+  wanted = @motion.next(controls, @latches, stance, @town.ground_at(@motion.bike.hinge))
+  collision.land(@motion, wanted, stance, @town.solids)
+}
+
+fn Ride.jolt_from(self, landing: collision.Landing) -> Jolt {
+  roughness = @town.roughness(@motion.bike.front_axle(), landing.motion.bike.front_axle())
+  crash = if landing.impact >= crash_speed { jolt_of(landing.impact, crash_roughness) } else { 0 }
+  max(jolt_of(landing.motion.speed, roughness), crash)
+}
