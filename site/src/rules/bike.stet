@@ -8,7 +8,7 @@ import ./vector { Vector, direction, point }
 pub const widest_swing = 1.85
 
 // No part is ever further than this from the hinge.
-pub const reach = 135.0
+pub const reach = 145.0
 
 // The front half lies at `rear_angle + bend`. Each fold goes from 0, ready to ride, to 1, stowed.
 pub data Bike {
@@ -59,20 +59,20 @@ fn Bike.front(self) -> Axis {
   Axis { origin, forward: direction(@front_angle()), is_front: true }
 }
 
-fn Bike.axle_distance(self) -> F64 { 90.0 - 48.0 * @tuck() }
+fn Bike.axle_distance(self) -> F64 { 100.0 - 58.0 * @tuck() }
 
 pub fn Bike.front_axle(self) -> Vector { @front().at(@axle_distance()) }
 
 pub fn Bike.rear_axle(self) -> Vector { @rear().at(-@axle_distance()) }
 
-pub fn Bike.stem_top(self) -> Vector { @front().at(50.0 - 14.0 * @tuck()) }
+pub fn Bike.stem_top(self) -> Vector { @front().at(54.0 - 18.0 * @tuck()) }
 
-pub fn Bike.seat_post(self) -> Vector { @rear().at(-82.0 + 42.0 * @tuck()) }
+pub fn Bike.seat_post(self) -> Vector { @rear().at(-86.0 + 46.0 * @tuck()) }
 
 // The left and right ends of the handlebars, which swing round to lie along the frame.
 fn Bike.grips(self) -> (Vector, Vector) {
   angle = @front_angle() + (@steering + pi / 2.0) * (1.0 - @stem_fold) + 0.2 * @stem_fold
-  half = direction(angle) * (40.0 - 18.0 * @stem_fold)
+  half = direction(angle) * (38.0 - 16.0 * @stem_fold)
   (@stem_top() - half, @stem_top() + half)
 }
 
@@ -81,9 +81,9 @@ pub fn Bike.parts(self) -> List<Part> { @machine() + @rider() }
 
 fn Bike.machine(self) -> List<Part> {
   (rear, front) = (@rear(), @front())
-  rear_rim = rear.forward * 27.0
-  front_rim = direction(@front_angle() + @steering) * 27.0
-  half_bag = direction(@rear_angle + pi / 2.0 * (1.0 - @seat_fold)) * (30.0 - 20.0 * @seat_fold)
+  rear_rim = rear.forward * 30.0
+  front_rim = direction(@front_angle() + @steering) * 30.0
+  half_bag = direction(@rear_angle + pi / 2.0 * (1.0 - @seat_fold)) * (28.0 - 18.0 * @seat_fold)
   (left_grip, right_grip) = @grips()
   [
     rear.part(:wheel, @rear_axle() - rear_rim, @rear_axle() + rear_rim, 8.0),

@@ -4,15 +4,15 @@ const ready = Bike { hinge: Vector {}, rear_angle: 0.0 }
 const parcel = Bike { ..ready, bend: pi, stem_fold: 1.0, seat_fold: 1.0 }
 
 test "each fold makes the bicycle narrower, and a bend makes it wider" {
-  expect ready.width(0.0).is_near(90.0, 0.01)
-  expect Bike { ..ready, stem_fold: 1.0 }.width(0.0).is_near(84.0, 0.01)
+  expect ready.width(0.0).is_near(86.0, 0.01)
+  expect Bike { ..ready, stem_fold: 1.0 }.width(0.0).is_near(80.0, 0.01)
   expect Bike { ..ready, stem_fold: 1.0, seat_fold: 1.0 }.width(0.0).is_near(56.0, 0.01)
   expect Bike { ..parcel, bend: 0.8 }.width(0.8) > 100.0
   expect parcel.width(0.0).is_near(56.0, 0.01)
 }
 
-test "folding up takes it from 250 long to 141, with the rider" {
-  expect ready.width(pi / 2.0).is_near(250.0, 0.01)
+test "folding up takes it from 276 long to 141, with the rider" {
+  expect ready.width(pi / 2.0).is_near(276.0, 0.01)
   expect parcel.width(pi / 2.0).is_near(141.0, 0.01)
   expect parcel.is_folded() and not Bike { ..parcel, seat_fold: 0.9 }.is_folded()
 }

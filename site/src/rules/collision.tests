@@ -24,7 +24,7 @@ fn ride_into(solids: [Solid], latches: Latches, course: F64) -> Landing {
 
 test "a wall that's met head on stops the front tire at its face" {
   end = ride_into([wall(408.0, -500.0, 408.0, 500.0)], all_shut, 0.0)
-  expect end.motion.bike.hinge.x.is_near(400.0 - 125.0, 0.5)
+  expect end.motion.bike.hinge.x.is_near(400.0 - 138.0, 0.5)
   expect end.motion.speed < 10.0 and end.impact > 400.0
 }
 

@@ -48,7 +48,7 @@ fn holds(ride: Ride) -> (Int, Int, Int) {
   (ride.latches.frame.hold(), ride.latches.stem.hold(), ride.latches.seat.hold())
 }
 
-// The front wheel reaches the first curb after 166 ticks, and the second after 248.
+// The front wheel reaches the first curb after 164 ticks, and the second after 246.
 test "a curb at top speed is a jolt of 28, which wears each latch by 14" {
   ride = at_row(17, 100.0, (100, 90, 80))
   expect holds(ridden(ride, pedaling, 180)) == (86, 76, 66)
@@ -60,9 +60,9 @@ test "a jolt opens just the latches that it beats" {
 }
 
 test "an unfolded bicycle boards if the door is wider than its handlebars, and not if it's narrower" {
-  wide = ridden(at_row(7, 91.0, (100, 100, 100)), pedaling)
+  wide = ridden(at_row(7, 87.0, (100, 100, 100)), pedaling)
   expect wide.outcome() == :boarded and wide.latches.open_count() == 0 and not wide.is_ideal()
-  expect ridden(at_row(7, 89.0, (100, 100, 100)), pedaling).outcome() == :missed
+  expect ridden(at_row(7, 85.0, (100, 100, 100)), pedaling).outcome() == :missed
 }
 
 test "a folded bicycle boards if the door is wider than it is, and not if it's narrower" {

@@ -6,8 +6,8 @@ import ./vector { Vector, point }
 
 pub const tile_size = 120.0
 
-// Houses and hedges stick out this far past their tiles, so an alley is 104 wide.
-const eaves = 8.0
+// Houses and hedges stick out this far past their tiles, so an alley is 98 wide.
+const eaves = 11.0
 
 // There are houses for this many tiles beyond the sides and the bottom of a map.
 pub const outskirts = 12

@@ -17,7 +17,7 @@ fn is_blocked(place: Vector) -> Bool {
 test "walls, trees and the edge of the map are solid, and the streets aren't" {
   expect is_blocked(center_of(0, 2)) and is_blocked(center_of(2, 2)) and is_blocked(center_of(2, 4))
   expect not is_blocked(center_of(1, 2)) and not is_blocked(center_of(2, 3))
-  expect is_blocked(point(127.0, 300.0)) and not is_blocked(point(129.0, 300.0))
+  expect is_blocked(point(130.0, 300.0)) and not is_blocked(point(132.0, 300.0))
 }
 
 test "the door is a gap of just its width in the side of the train" {

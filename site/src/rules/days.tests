@@ -1,0 +1,77 @@
+import math { pi }
+import ./bike { Bike }
+import ./geometry { Solid }
+import ./handling { Controls }
+import ./pilot { Pilot }
+import ./vector { point }
+
+fn piloted(day: Day) -> Ride {
+  var ride = day.ride(), pilot = Pilot { route: day.route() }
+  while ride.outcome() == :riding { ride.step(pilot.controls(ride)) }
+  ride
+}
+
+test "following the chalk on Monday ends in an ideal fold" { expect piloted(:monday).is_ideal() }
+
+const corner = """
+  ===D===
+  #######
+  #,,,,,,
+  #,#####
+  #,#####
+  #,#####
+  """
+
+// Whether the bicycle fits anywhere in the corner. The places are 2 apart, so the walls are shaved
+// by 2 to make sure that no fit is missed between them.
+fn fits_in_corner(bike: Bike) -> Bool {
+  walls = Town(corner, 100.0).solids.map(solid => Solid { ..solid, radius: solid.radius - 2.0 })
+  for x in 120..360 by 2 {
+    for y in 240..480 by 2 {
+      if Bike { ..bike, hinge: point(F64(x), F64(y)) }.is_clear_of(walls) { return true }
+    }
+  }
+
+  false
+}
+
+// To get round, a straight bicycle would have to lie across the corner at some moment, facing one
+// way or the other. It's tried with its stem and its seat both up and down.
+test "no straight bicycle fits across the corner of an alley" {
+  for rear_angle in [-pi / 4.0, 3.0 * pi / 4.0] {
+    for fold in [0.0, 1.0] {
+      for steering in [-0.45, 0.0, 0.45] {
+        bike = Bike {
+          hinge: point(0.0, 0.0),
+          rear_angle,
+          steering,
+          stem_fold: fold,
+          seat_fold: fold,
+        }
+
+        expect not fits_in_corner(bike)
+      }
+    }
+  }
+
+  expect fits_in_corner(Bike { hinge: point(0.0, 0.0), rear_angle: -pi / 2.0, bend: pi / 2.0 })
+}
+
+// Each step holds some controls for a quarter of a second.
+test "however it's ridden, the bicycle stays whole and out of the walls" (
+  day: Day,
+  steps: List<(i8, Bool, Bool, Bool)>,
+) {
+  set_time_limit(120s)
+  var ride = day.ride()
+  for (steer, pedal, brake, burst) in steps {
+    for _ in 0..30 {
+      before = copy ride.motion.bike.hinge
+      ride.step(Controls { steer: F64(steer), pedal, brake, burst })
+      bike = ride.motion.bike
+      expect (bike.hinge - before).length() <= 16.0 and bike.bend.abs() <= pi
+      expect bike.parts()
+        .all(part => ride.town.solids.all(solid => part.capsule.contact(solid) is none))
+    }
+  }
+}
