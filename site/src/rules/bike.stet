@@ -21,7 +21,7 @@ pub data Bike {
   crank: F64 = 0.0,
 }
 
-pub type PartKind = wheel | tube | hinge | stem | bars | bag | leg | arm | body | head
+pub type PartKind = wheel | tube | hinge | bars | bag | leg | arm | body | head
 
 pub data Part { kind: PartKind, capsule: Capsule, is_front: Bool }
 
@@ -65,64 +65,61 @@ pub fn Bike.front_axle(self) -> Vector { @front().at(@axle_distance()) }
 
 pub fn Bike.rear_axle(self) -> Vector { @rear().at(-@axle_distance()) }
 
-pub fn Bike.stem_top(self) -> Vector { @front().at(54.0 - 18.0 * @tuck()) }
+pub fn Bike.stem_top(self) -> Vector { @front().at(76.0 - 22.0 * @tuck()) }
 
 pub fn Bike.seat_post(self) -> Vector { @rear().at(-86.0 + 46.0 * @tuck()) }
 
-// The left and right ends of the handlebars, which swing round to lie along the frame.
-fn Bike.grips(self) -> (Vector, Vector) {
-  angle = @front_angle() + (@steering + pi / 2.0) * (1.0 - @stem_fold) + 0.2 * @stem_fold
-  half = direction(angle) * (38.0 - 16.0 * @stem_fold)
-  (@stem_top() - half, @stem_top() + half)
+// One end of the handlebars. They're swept back, so that they glance off a gatepost, and they fold
+// in like an umbrella.
+fn Bike.grip(self, side: F64) -> Vector {
+  bars = Axis { origin: @stem_top(), forward: direction(@front_angle() + @steering / 2.0) }
+  bars.at(-32.0 - 10.0 * @stem_fold, right: side * (38.0 - 30.0 * @stem_fold))
 }
 
 // Every part, from the ground up.
-pub fn Bike.parts(self) -> List<Part> { @machine() + @rider() }
+pub fn Bike.parts(self) -> List<Part> { @machine() + @limbs(-1.0) + @limbs(1.0) + @torso() }
 
 fn Bike.machine(self) -> List<Part> {
   (rear, front) = (@rear(), @front())
   rear_rim = rear.forward * 30.0
   front_rim = direction(@front_angle() + @steering) * 30.0
   half_bag = direction(@rear_angle + pi / 2.0 * (1.0 - @seat_fold)) * (28.0 - 18.0 * @seat_fold)
-  (left_grip, right_grip) = @grips()
   [
     rear.part(:wheel, @rear_axle() - rear_rim, @rear_axle() + rear_rim, 8.0),
     front.part(:wheel, @front_axle() - front_rim, @front_axle() + front_rim, 8.0),
     rear.part(:tube, rear.origin, @rear_axle(), 7.0),
     front.part(:tube, front.origin, @front_axle(), 7.0),
     rear.part(:hinge, rear.origin, front.origin, 11.0),
-    front.part(:stem, @front_axle(), @stem_top(), 5.0),
-    front.part(:bars, left_grip, right_grip, 5.0),
+    front.part(:bars, @stem_top(), @grip(-1.0), 5.0),
+    front.part(:bars, @stem_top(), @grip(1.0), 5.0),
     rear.part(:bag, @seat_post() - half_bag, @seat_post() + half_bag, 12.0),
   ]
 }
 
 // As the bicycle tucks in, the rider is shoved off the back and left clinging to it.
-fn Bike.rider(self) -> List<Part> {
-  spine = @spine()
-  seat = -32.0 - 62.0 * @tuck()
-  stride = 9.0 * @crank.sin()
-  (left_grip, right_grip) = @grips()
-  left_hand = left_grip + (spine.at(-46.0, right: -22.0) - left_grip) * @tuck()
-  right_hand = right_grip + (spine.at(-46.0, right: 22.0) - right_grip) * @tuck()
+fn Bike.shoulders(self) -> F64 { -36.0 - 58.0 * @tuck() }
+
+fn Bike.torso(self) -> List<Part> {
+  (spine, neck) = (@spine(), @shoulders())
   [
-    spine.part(
-      :leg,
-      spine.at(seat - 16.0, right: -9.0),
-      spine.at(seat + 20.0 + stride, right: -17.0),
-      7.0,
-    ),
-    spine.part(
-      :leg,
-      spine.at(seat - 16.0, right: 9.0),
-      spine.at(seat + 20.0 - stride, right: 17.0),
-      7.0,
-    ),
-    spine.part(:body, spine.at(seat - 18.0), spine.at(seat), 18.0),
-    spine.part(:arm, spine.at(seat, right: -21.0), left_hand, 5.0),
-    spine.part(:arm, spine.at(seat, right: 21.0), right_hand, 5.0),
-    spine.part(:body, spine.at(seat, right: -15.0), spine.at(seat, right: 15.0), 13.0),
-    spine.part(:head, spine.at(seat - 1.0), spine.at(seat + 5.0), 14.0),
+    spine.part(:body, spine.at(neck - 22.0), spine.at(neck), 20.0),
+    spine.part(:body, spine.at(neck, right: -14.0), spine.at(neck, right: 14.0), 14.0),
+    spine.part(:head, spine.at(neck - 1.0), spine.at(neck + 4.0), 16.0),
+  ]
+}
+
+// A side is -1 for the left, or 1 for the right. The elbows follow the bend, since a straight arm
+// would cut across the inside of every corner.
+fn Bike.limbs(self, side: F64) -> List<Part> {
+  (spine, neck, tuck) = (@spine(), @shoulders(), @tuck())
+  middle = Axis { ..spine, forward: direction(@rear_angle + @bend / 2.0) }
+  elbow = middle.at(4.0, right: 22.0 * side).toward(spine.at(-72.0, right: 22.0 * side), tuck)
+  hand = @grip(side).toward(spine.at(-48.0, right: 20.0 * side), tuck)
+  knee = spine.at(neck + 17.0 + 9.0 * @crank.sin() * side, right: 12.0 * side)
+  [
+    spine.part(:leg, spine.at(neck - 16.0, right: 9.0 * side), knee, 7.0),
+    spine.part(:arm, spine.at(neck, right: 21.0 * side), elbow, 6.0),
+    @front().part(:arm, elbow, hand, 5.0),
   ]
 }
 

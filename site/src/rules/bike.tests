@@ -11,9 +11,9 @@ test "each fold makes the bicycle narrower, and a bend makes it wider" {
   expect parcel.width(0.0).is_near(56.0, 0.01)
 }
 
-test "folding up takes it from 276 long to 141, with the rider" {
+test "folding up takes it from 276 long to 147, with the rider" {
   expect ready.width(pi / 2.0).is_near(276.0, 0.01)
-  expect parcel.width(pi / 2.0).is_near(141.0, 0.01)
+  expect parcel.width(pi / 2.0).is_near(147.0, 0.01)
   expect parcel.is_folded() and not Bike { ..parcel, seat_fold: 0.9 }.is_folded()
 }
 

@@ -1,13 +1,14 @@
 // What walls do to a move. The nudging here only proposes, and `Bike.is_clear_of` decides.
 import ./bike { Bike, reach, widest_swing }
 import ./geometry { Contact, Solid, around }
-import ./handling { Motion, Stance, tick }
-import ./vector { direction }
+import ./handling { Motion, Stance }
+import ./vector { approach }
 
 // No tick moves the hinge further than this, so it can't jump a wall.
 pub const longest_move = 16.0
 
 const most_nudges = 14
+const shoving_speed = 180.0
 
 // How hard it is to turn the whole bicycle, and each loose half, compared with shifting it.
 const whole_inertia = 4000.0
@@ -40,17 +41,23 @@ pub fn land(from: Motion, wanted: Motion, stance: Stance, solids: [Solid]) -> La
     bike.rear_angle - wanted.bike.rear_angle
   }
 
-  blocked = share_blocked(from.bike, bike, wanted)
-  speed = wanted.speed * (1.0 - blocked * blocked * blocked)
+  speed = speed_left(wanted.speed, share_blocked(from.bike, wanted.bike, bike))
   motion = Motion { ..wanted, bike, course: wanted.course + turned, speed }
   Landing { motion, impact: (wanted.speed - speed).abs() }
 }
 
 // How much of the wanted distance wasn't covered, from 0 to 1.
-fn share_blocked(from: Bike, to: Bike, wanted: Motion) -> F64 {
-  if wanted.speed.abs() < 1.0 { return 0.0 }
-  covered = (to.hinge - from.hinge).along(direction(wanted.course))
-  (1.0 - covered / (wanted.speed * tick)).clamp(0.0, 1.0)
+fn share_blocked(from: Bike, wanted: Bike, reached: Bike) -> F64 {
+  move = wanted.hinge - from.hinge
+  if move.length() < 0.01 { return 0.0 }
+  (1.0 - (reached.hinge - from.hinge).along(move) / move.along(move)).clamp(0.0, 1.0)
+}
+
+// A scrape costs little and a head-on hit costs nearly everything. A shove's worth is always left,
+// so that the bicycle slides off a corner and doesn't stick to it.
+fn speed_left(speed: F64, blocked: F64) -> F64 {
+  if speed.abs() <= shoving_speed { return speed }
+  approach(speed, shoving_speed.copysign(speed), speed.abs() * blocked.powi(4))
 }
 
 // Tries the whole move, then the move with no change of shape, and then the change of shape alone.

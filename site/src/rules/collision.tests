@@ -1,6 +1,9 @@
+import math { pi }
 import ./geometry { Bounds }
 import ./handling { Controls, Latches }
-import ./vector { Vector }
+import ./latch { Latch }
+import ./town { Town }
+import ./vector { Vector, point }
 
 const all_shut = Latches { frame: :shut(100, 0), stem: :shut(100, 0), seat: :shut(100, 0) }
 
@@ -25,7 +28,7 @@ fn ride_into(solids: [Solid], latches: Latches, course: F64) -> Landing {
 test "a wall that's met head on stops the front tire at its face" {
   end = ride_into([wall(408.0, -500.0, 408.0, 500.0)], all_shut, 0.0)
   expect end.motion.bike.hinge.x.is_near(400.0 - 138.0, 0.5)
-  expect end.motion.speed < 10.0 and end.impact > 400.0
+  expect end.motion.speed == shoving_speed and end.impact > 400.0
 }
 
 test "a wall that's met at a slant turns the bicycle along it" {
@@ -38,4 +41,41 @@ test "a bicycle doesn't fold up where there's no room to" {
   alley = [wall(-500.0, -100.0, 5000.0, -60.0), wall(-500.0, 60.0, 5000.0, 100.0)]
   end = ride_into(alley, Latches { frame: :open, stem: :open, seat: :open }, 0.0)
   expect end.motion.bike.is_clear_of(alley) and not end.motion.bike.is_folded()
+}
+
+const corner = """
+  ===D====
+  ########
+  #,,,,,,,
+  #,######
+  #,######
+  #,######
+  #,######
+  #,######
+  """
+
+// Pedals up the alley, and holds right from `early` before its corner until it's round.
+fn ticks_to_turn(latches: Latches, early: F64) -> Int? {
+  solids = Town(corner, 90.0).solids
+  (start, stance) =
+    (Bike { hinge: point(180.0, 780.0), rear_angle: -pi / 2.0 }, latches.stance(false))
+  var motion = Motion { bike: start, course: start.rear_angle, speed: 500.0 }
+  for ticks in 0..400 {
+    if motion.bike.hinge.x > 500.0 { return ticks }
+    steer = if motion.bike.hinge.y < 300.0 + early and motion.course < -0.2 { 1.0 } else { 0.0 }
+    wanted = motion.next(Controls { steer, pedal: true }, latches, stance, :road)
+    motion = land(motion, wanted, stance, solids).motion
+  }
+
+  none
+}
+
+test "a hinged frame takes an alley's corner early or late, and a straight one never" {
+  for early in [140.0, 200.0, 260.0, 320.0] {
+    for stem in [Latch.open, Latch.shut(100, 0)] {
+      expect ticks_to_turn(Latches { ..all_shut, frame: :open, stem }, early) is some(ticks)
+        and ticks < 240
+      expect ticks_to_turn(Latches { ..all_shut, stem }, early) is none
+    }
+  }
 }

@@ -33,7 +33,7 @@ const backing_speed = 200.0
 
 // Left to itself, a loose frame settles with the front half this far off course, and the rear half
 // further still, so that the whole bicycle goes along sideways.
-const front_crab = 0.2
+const front_crab = 0.12
 const rear_crab = 0.9
 
 pub fn Latches.open_count(self) -> Int { [@frame, @stem, @seat].count(latch => latch.is_open()) }
@@ -79,7 +79,10 @@ pub fn Motion.next(
   course = @course + steer * turn_rate(stance, speed) * tick
 
   var bike = swung(@bike, stance, course, steer)
-  bike.hinge += direction(course) * (speed * tick)
+
+  // In a hinged turn the middle swings wide, and follows the front wheel round.
+  swing = if stance == :hinged { bike.bend * steer.abs() / 2.0 } else { 0.0 }
+  bike.hinge += direction(course - swing) * (speed * tick)
   bike.steering = steer * 0.45 * (1.0 - bike.tuck())
   if latches.stem.is_open() { bike.stem_fold = approach(bike.stem_fold, 1.0, 4.0 * tick) }
   if latches.seat.is_open() { bike.seat_fold = approach(bike.seat_fold, 1.0, 4.0 * tick) }

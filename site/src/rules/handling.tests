@@ -36,7 +36,7 @@ test "a straight bicycle goes where it points, and is the fastest" {
 test "a hinged frame crabs, with neither half pointing where it goes" {
   motion = ridden(parked, frame_open, pedaling, 240)
   expect motion.course == 0.0
-  expect motion.bike.front_angle().is_near(-0.2, 0.01)
+  expect motion.bike.front_angle().is_near(-0.12, 0.01)
     and motion.bike.rear_angle.is_near(-0.9, 0.01)
 }
 

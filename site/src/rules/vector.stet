@@ -12,6 +12,9 @@ pub fn Vector.length(self) -> F64 { @along(self).sqrt() }
 
 pub fn Vector.angle(self) -> F64 { @y.atan2(@x) }
 
+// The point that's a share of the way to another.
+pub fn Vector.toward(self, other: Vector, share: F64) -> Vector { self + (other - self) * share }
+
 // The dot product.
 pub fn Vector.along(self, other: Vector) -> F64 { @x * other.x + @y * other.y }
 
