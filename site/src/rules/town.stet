@@ -47,6 +47,11 @@ pub fn Town.column_count(self) -> Int { @rows[0].size }
 
 pub fn Town.row_count(self) -> Int { @rows.size }
 
+pub fn Town.bounds(self) -> Bounds {
+  (right, bottom) = (F64(@column_count()) * tile_size, F64(@row_count()) * tile_size)
+  Bounds { left: 0.0, top: 0.0, right, bottom }
+}
+
 // Above the map is the floor of the train, and all round the rest of it are houses.
 pub fn Town.tile(self, column: Int, row: Int) -> Tile {
   if row < 0 { return :platform }
