@@ -39,7 +39,7 @@ pub fn Door.solids(self) -> List<Solid> {
   around_lobby = [
     Bounds { ..lobby, left: @x - reach, right: lobby.left - 8.0 },
     Bounds { ..lobby, left: lobby.right + 8.0, right: @x + reach },
-    Bounds { ..lobby, top: -depth, bottom: lobby.top - 8.0 },
+    Bounds { ..lobby, top: 8.0 - depth, bottom: lobby.top - 8.0 },
   ]
 
   @side_walls() + around_lobby.map(core => Solid { core, radius: 8.0 })

@@ -28,6 +28,13 @@ fn Latch.rattled(self) -> Int {
 // A latch rattles as soon as there's a jolt that could beat it.
 pub fn Latch.is_rattling(self) -> Bool { self is :shut(hold, _) and hold < hardest_jolt }
 
+// What a rider sees. A rattling latch is still shut.
+pub type State = tight | rattling | open
+
+pub fn Latch.state(self) -> State {
+  if @is_open() { :open } else if @is_rattling() { :rattling } else { :tight }
+}
+
 // The latch one tick later. In a tick when nothing is hit, the jolt is 0.
 pub fn Latch.after(self, jolt: Jolt) -> Latch {
   claim is_fair(self, jolt, result)

@@ -13,7 +13,7 @@ const eaves = 11.0
 pub const outskirts = 12
 
 // Something that stands in the town. It's drawn from the same solid that the bicycle hits.
-pub data Fixture { tile: Tile, solid: Solid }
+pub data Fixture { key id: Int, tile: Tile, solid: Solid }
 
 pub type Town {
   rows: List<List<Tile>>,
@@ -31,7 +31,7 @@ pub fn Town.new(map: Str, door_width: F64) -> Town {
   var town = Town { rows, door: Door { x: center_of(door_column, 0).x, width: door_width } }
   for tile in Tile.all {
     for plot in town.plots(longest_side(tile), other => other == tile) {
-      if solid_on(plot, tile) is some(solid) { town.fixtures.push(Fixture { tile, solid }) }
+      if solid_on(plot, tile) is some(solid) { town.fixtures.push(Fixture { id: town.fixtures.size, tile, solid }) }
     }
   }
 

@@ -1,6 +1,6 @@
-.shadows { fill: #2b2350; opacity: 0.2 }
-.shade { fill: #2b2350; opacity: 0.15 }
-.sunlit { fill: #fff3d0; opacity: 0.2 }
+.shadows { fill: #2b2350; fill-opacity: 0.2 }
+.shade { fill: #2b2350; fill-opacity: 0.15 }
+.sunlit { fill: #fff3d0; fill-opacity: 0.2 }
 
 .solid { fill: #3a3348 }
 .solid.hedge, .solid.tree, .solid.park_tree { fill: #3b7449 }
@@ -17,7 +17,7 @@
 .roof-2 { fill: #7e87a6 }
 .roof-3 { fill: #cf9468 }
 .roof-4 { fill: #9a7686 }
-.ridge { stroke: #3a3348; stroke-width: 7; opacity: 0.35 }
+.ridge { stroke: #3a3348; stroke-width: 7; stroke-opacity: 0.35 }
 .skylight { fill: #a9cfe0; stroke: #4c4258; stroke-width: 5 }
 .chimney { fill: #ead9bd; stroke: #4c4258; stroke-width: 3 }
 .flues { stroke: #5b4148; stroke-width: 16; stroke-linecap: round }

@@ -1,14 +1,17 @@
 // Everything that stands in the town. Each is drawn as its solid, with details inside that.
 import ../rules/geometry { Bounds, Solid }
-import ../rules/town { Fixture }
+import ../rules/town { Fixture, Town }
 import ./svg { Area, Footprint, translate, variety }
 
-pub view Fixtures(fixtures: [Fixture]) {
+// Only what's in sight is drawn, since the browser paints all of it again on every frame.
+pub view Fixtures(town: Frozen<Town>, in_sight: Bounds) {
+  fixtures = town.fixtures.filter(fixture => fixture.solid.bounds().meets(in_sight))
+
   <path class="shadows" d={shadows(fixtures)}/>
-  for i, fixture in fixtures key i {
+  for fixture in fixtures {
     <Footprint class="solid {fixture.tile.name}" solid={fixture.solid}/>
   }
-  for i, fixture in fixtures key i {
+  for fixture in fixtures {
     core = fixture.solid.core
     match fixture.tile {
       :house => <Roof core={core}/>
@@ -28,10 +31,20 @@ pub view Fixtures(fixtures: [Fixture]) {
     </pattern>
     <pattern id="ripples" width="240" height="120" patternUnits="userSpaceOnUse">
       <rect width="241" height="121" fill="#5fa9c2"/>
-      <path d="M 20 30 q 15 12 30 0 q 15 12 30 0 M 140 88 q 15 12 30 0 q 15 12 30 0" fill="none" stroke="#a3d6e2" stroke-width="4"/>
+      <path
+        d="M 20 30 q 15 12 30 0 q 15 12 30 0 M 140 88 q 15 12 30 0 q 15 12 30 0"
+        fill="none"
+        stroke="#a3d6e2"
+        stroke-width="4"
+      />
     </pattern>
     <pattern id="shingles" width="48" height="60" patternUnits="userSpaceOnUse">
-      <path d="M 0 1 h 48 M 0 31 h 48 M 12 1 v 30 M 36 31 v 30" stroke="#2b2350" stroke-opacity="0.09" stroke-width="3"/>
+      <path
+        d="M 0 1 h 48 M 0 31 h 48 M 12 1 v 30 M 36 31 v 30"
+        stroke="#2b2350"
+        stroke-opacity="0.09"
+        stroke-width="3"
+      />
     </pattern>
     <pattern id="stripes" width="48" height="48" patternUnits="userSpaceOnUse">
       <rect x="12" width="24" height="49" fill="#fff7e3"/>
@@ -59,7 +72,12 @@ fn shadows(fixtures: [Fixture]) -> Text {
 view Roof(core: Bounds) {
   center = core.center()
   is_turned = core.height() + F64(variety(center, 2)) > core.width()
-  (across, down) = if is_turned { (core.height(), core.width()) } else { (core.width(), core.height()) }
+  (across, down) = if is_turned {
+    (core.height(), core.width())
+  } else {
+    (core.width(), core.height())
+  }
+
   (x, y) = (across / 2.0, down / 2.0)
   hip = if variety(center, 3) == 0 { min(y, x / 2.0) } else { 0.0 }
 
@@ -81,10 +99,20 @@ view Roof(core: Bounds) {
 view Car(solid: Solid) {
   live turn = if solid.core.width() > solid.core.height() { 0 } else { 90 }
 
-  <Footprint class="paint-{variety(solid.core.center(), 4)}" solid={Solid { ..solid, radius: solid.radius - 4.0 }}/>
+  <Footprint
+    class="paint-{variety(solid.core.center(), 4)}"
+    solid={Solid { ..solid, radius: solid.radius - 4.0 }}
+  />
   <g transform="{translate(solid.core.center())} rotate({@turn})">
     <rect class="glass" x="-122" y="-44" width="206" height="88" rx="26"/>
-    <rect class="paint-{variety(solid.core.center(), 4)}" x="-90" y="-38" width="126" height="76" rx="12"/>
+    <rect
+      class="paint-{variety(solid.core.center(), 4)}"
+      x="-90"
+      y="-38"
+      width="126"
+      height="76"
+      rx="12"
+    />
     <rect class="sunlit" x="-90" y="-38" width="126" height="76" rx="12"/>
     <path class="lamps" d="M 160 -34 l 4 12 M 160 34 l 4 -12"/>
   </g>

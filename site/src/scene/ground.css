@@ -1,13 +1,17 @@
 .ground-road { fill: #646a7c }
 .ground-cobbles { fill: url(#cobbles) }
 .ground-grass { fill: url(#grass) }
-.ground-platform { fill: #d5d2cb }
+.ground-platform { fill: url(#platform) }
 .ground-strip { fill: url(#strip) }
 
-.lanes, .gutters, .curbs, .chalk { fill: none }
+.lanes, .gutters, .curbs, .warning { fill: #8f8a94; font-size: 44px; font-weight: 800; letter-spacing: 8px; text-anchor: middle }
+
+.chalk { fill: none }
 .lanes { stroke: #8e93a3; stroke-width: 7 }
 .gutters { stroke: #3d4253; stroke-width: 24; stroke-linecap: square }
 .curbs { stroke: #fff7e3; stroke-width: 14; stroke-dasharray: 26 4; stroke-dashoffset: -2 }
+
+.warning { fill: #8f8a94; font-size: 44px; font-weight: 800; letter-spacing: 8px; text-anchor: middle }
 
 .chalk {
   stroke: #ff6f91;

@@ -13,6 +13,9 @@ pub view Streets(town: Frozen<Town>, route: Route) {
       <Area class="ground-{ground.name}" bounds={plot.grown(0.5)}/>
     }
   }
+  for side in [-1, 1] {
+    <text class="warning" x={town.door.x + F64(side) * 420.0} y="78">"MIND THE GAP"</text>
+  }
   <path class="lanes" d={lane_marks(town.value)}/>
   <path class="gutters" d={curbs(town.value)}/>
   <path class="curbs" d={curbs(town.value)}/>
@@ -24,17 +27,34 @@ view Textures() {
     <pattern id="pavement" width="120" height="120" patternUnits="userSpaceOnUse">
       <rect width="121" height="121" fill="#eadcc1"/>
       <rect width="60" height="60" fill="#e6d6b8"/>
-      <path d="M 0 1 H 120 M 0 61 H 120 M 1 0 V 120 M 61 0 V 120" stroke="#d9c7a6" stroke-width="2"/>
+      <path
+        d="M 0 1 H 120 M 0 61 H 120 M 1 0 V 120 M 61 0 V 120"
+        stroke="#d9c7a6"
+        stroke-width="2"
+      />
     </pattern>
     <pattern id="cobbles" width="60" height="48" patternUnits="userSpaceOnUse">
       <rect width="61" height="49" fill="#97877a"/>
-      <path d="M 12 12 h 6 M -3 36 h 6 M 57 36 h 6" stroke="#bfae9c" stroke-width="20" stroke-linecap="round"/>
+      <path
+        d="M 12 12 h 6 M -3 36 h 6 M 57 36 h 6"
+        stroke="#bfae9c"
+        stroke-width="20"
+        stroke-linecap="round"
+      />
       <path d="M 42 12 h 6 M 27 36 h 6" stroke="#b09f90" stroke-width="20" stroke-linecap="round"/>
     </pattern>
     <pattern id="grass" width="120" height="120" patternUnits="userSpaceOnUse">
       <rect width="121" height="121" fill="#9cc46f"/>
       <rect width="60" height="121" fill="#a5cb78"/>
-      <path d="M 24 40 l -4 -9 m 4 9 l 5 -10 M 88 98 l -4 -9 m 4 9 l 5 -10" stroke="#7fab58" stroke-width="3"/>
+      <path
+        d="M 24 40 l -4 -9 m 4 9 l 5 -10 M 88 98 l -4 -9 m 4 9 l 5 -10"
+        stroke="#7fab58"
+        stroke-width="3"
+      />
+    </pattern>
+    <pattern id="platform" width="240" height="120" patternUnits="userSpaceOnUse">
+      <rect width="241" height="121" fill="#dbd8d2"/>
+      <path d="M 0 1 H 240 M 1 0 V 120" stroke="#c8c4bf" stroke-width="3"/>
     </pattern>
     <pattern id="strip" width="30" height="30" patternUnits="userSpaceOnUse">
       <rect width="31" height="31" fill="#f3bd2c"/>

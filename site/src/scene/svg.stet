@@ -7,9 +7,7 @@ pub view Area(bounds: Bounds, ...rect) {
 }
 
 // Exactly the ground that a solid takes up.
-pub view Footprint(solid: Solid, ...rect) {
-  <Area bounds={solid.bounds()} rx={solid.radius} .../>
-}
+pub view Footprint(solid: Solid, ...rect) {<Area bounds={solid.bounds()} rx={solid.radius} .../>}
 
 pub fn pair(place: Vector) -> Text { "{place.x.to_fixed(1)} {place.y.to_fixed(1)}" }
 

@@ -1,0 +1,7 @@
+.stage { position: absolute; inset: 0; width: 100%; height: 100%; background: #3a3348 }
+
+.leaving { animation: leave 7s 1.8s cubic-bezier(0.5, 0, 1, 0.8) forwards }
+
+@keyframes leave {
+  to { translate: 14000px 0 }
+}

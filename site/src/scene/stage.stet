@@ -1,0 +1,47 @@
+// The whole picture, from the camera's point of view.
+import ../game
+import ./bicycle { Bicycle }
+import ./fixtures { Fixtures }
+import ./ground { Streets }
+import ./train { Tracks, Train }
+
+var window_size = Window.size()
+
+task watch_window {
+  loop {
+    await Window.wait_for(["resize"])
+    @window_size = Window.size()
+  }
+}
+
+live in_sight = game.camera.sight(F64(@window_size.0), F64(@window_size.1))
+live is_leaving = game.ride.outcome() == :boarded
+
+pub view Stage() {
+  live center = game.camera.center
+  live zoom = 1000.0 / game.camera.span
+
+  <svg class="stage" viewBox="-500 -500 1000 1000" role="img" aria-label="The town, from above">
+    <g transform="scale({@zoom}) translate({-@center.x} {-@center.y})">
+      <Scenery/>
+      <Commuter/>
+    </g>
+  </svg>
+}
+
+view Scenery() {
+  live route = game.day.route()
+
+  <Tracks door={game.town.door}/>
+  <Streets town={game.town} route={@route}/>
+  <Fixtures town={game.town} in_sight={@in_sight}/>
+  <g class="train" class.leaving={@is_leaving}>
+    if @in_sight.top < 0.0 { <Train door={game.town.door} is_shut={@is_leaving}/> }
+  </g>
+}
+
+view Commuter() {
+  <g class="bicycle" class.leaving={game.ride.outcome() == :boarded}>
+    <Bicycle bike={game.ride.motion.bike} latches={game.ride.latches}/>
+  </g>
+}
