@@ -1,5 +1,18 @@
+import ./controls
+import ./game
+import ./keyboard
+import ./panels/dialogs { Paused, Result }
+import ./panels/title { Title }
 import ./scene/stage { Stage }
 
 view Page() {
-  <main><Stage/></main>
+  <main class="light" on.keydown={keyboard.press(event)} on.keyup={controls.release(event.code)}>
+    <Stage/>
+    match game.phase {
+      :title => <Title/>
+      :paused => <Paused/>
+      :result => <Result/>
+      else => {}
+    }
+  </main>
 }

@@ -1,4 +1,6 @@
-import test_tabs { BrowserTab, css, open_tab, wait }
+import test_tabs { becomes_true, css, open_tab, role, wait }
+import ./playing { drawn_part, hinge, ready_for }
+import ./rules/handling { Controls }
 import ./rules/days { Day }
 
 with test_tabs
@@ -9,12 +11,6 @@ test "the houses and cars near the start are drawn, and not the far ones" {
   expect 10 < tab.count(css(".solid.house")) < 60
 }
 
-test "the bicycle is drawn with one outline for each part that collides" {
-  tab = open_tab("/")
-  expect tab.count(css(".part")) == Day.monday.ride().motion.bike.parts().size
-  expect tab.count(css(".latch.tight")) == 3
-}
-
 test "behind the title, the pilot shakes the frame loose" {
   tab = open_tab("/")
   tab.set_frame_rate(10)
@@ -22,4 +18,93 @@ test "behind the title, the pilot shakes the frame loose" {
   expect tab.count(css(".latch.frame.rattling .rattle")) == 1
   wait(1s)
   expect tab.count(css(".latch.frame.open")) == 1 and tab.count(css(".latch.frame .rattle")) == 0
+}
+
+test "the drawn shape is the shape that collides, straight or bent" {
+  tab = ready_for("Ride Monday")
+  var ride = Day.monday.ride()
+  tab.key_down("up")
+  for _ in 0..8 {
+    wait(500ms)
+    while ride.motion.bike.hinge.x < hinge(tab).x - 0.06 { ride.step(Controls { pedal: true }) }
+    expect tab.count(css(".part")) == ride.motion.bike.parts().size
+    for i, part in ride.motion.bike.parts() {
+      drawn = drawn_part(tab, i)
+      expect (drawn.from - part.capsule.from).length() < 0.08
+      expect (drawn.to - part.capsule.to).length() < 0.08 and drawn.radius == part.capsule.radius
+    }
+  }
+
+  expect ride.motion.bike.bend > 0.5
+}
+
+test "the bicycle waits for the player, goes while a key is held, and steers the way it's told" {
+  tab = ready_for("Ride Monday")
+  start = hinge(tab)
+  wait(2s)
+  expect hinge(tab) == start
+  tab.key_down("w")
+  wait(700ms)
+  expect hinge(tab).x > start.x + 80.0 and hinge(tab).y == start.y
+  tab.key_down("left")
+  wait(400ms)
+  expect hinge(tab).y < start.y - 10.0
+}
+
+test "letting go of one of two keys for the pedals keeps them turning" {
+  tab = ready_for("Ride Monday")
+  tab.key_down("up")
+  tab.key_down("w")
+  tab.key_up("up")
+  wait(1s)
+  expect hinge(tab).x > 500.0
+}
+
+test "a quick tap of Space pulls a hinged frame straight" {
+  tab = ready_for("Ride Monday")
+  tab.key_down("up")
+  wait(3200ms)
+  expect tab.count(css(".latch.frame.open")) == 1
+  tab.press("space")
+  wait(400ms)
+  expect tab.count(css(".latch.frame.rattling")) == 1
+}
+
+test "pausing holds the bicycle still, and forgets the keys that were down" {
+  tab = ready_for("Ride Monday")
+  tab.key_down("up")
+  tab.key_down("left")
+  wait(300ms)
+  tab.press("escape")
+  stopped = hinge(tab)
+  wait(2s)
+  expect tab.is_visible("For once, the train will wait.") and hinge(tab) == stopped
+  tab.press("p")
+  expect not tab.is_visible("For once, the train will wait.")
+  tab.press("up")
+  wait(2s)
+  expect (hinge(tab) - stopped).length() < 100.0
+}
+
+test "R starts the day again, from a ride or from the pause" {
+  tab = ready_for("Ride Monday")
+  start = hinge(tab)
+  for key in ["x", "p"] {
+    tab.key_down("up")
+    wait(3s)
+    tab.key_up("up")
+    tab.press(key)
+    tab.press("r")
+    expect hinge(tab) == start and tab.count(css(".latch.tight")) == 3
+    expect tab.count(role(:dialog)) == 0
+  }
+}
+
+test "a rider who dawdles sees the train go, and can try again" {
+  tab = ready_for("Ride Monday")
+  tab.press("up")
+  expect becomes_true(60s, () => tab.is_visible("Missed it"))
+  expect tab.count(css(".train.leaving")) == 1 and tab.count(css(".bicycle.leaving")) == 0
+  tab.press("enter")
+  expect not tab.is_visible("Missed it") and tab.count(css(".train.leaving")) == 0
 }

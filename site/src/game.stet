@@ -1,9 +1,19 @@
 // The game in progress, and the loop that moves it on.
-import ./rules/camera { Camera }
+import ./controls { Control }
+import ./rules/camera { Camera, pace }
 import ./rules/days { Day }
 import ./rules/handling { tick }
+import ./rules/latch { ticks_per_second }
 import ./rules/pilot { Pilot }
 
+// The clock waits while the rider is `ready`. When a ride is `over`, there's a moment to watch the
+// doors close before the `result` is shown.
+pub type Phase = title | ready | riding | paused | over | result
+
+const ticks_before_result = ticks_per_second
+const ticks_between_demos = 5 * ticks_per_second
+
+pub var phase = Phase.title
 pub var day = Day.monday
 pub var ride = Day.monday.ride()
 pub var camera = Camera.on(@ride)
@@ -12,21 +22,74 @@ pub var camera = Camera.on(@ride)
 pub var town = @ride.town
 
 var pilot = Pilot { route: Day.monday.route() }
+var ticks_since_end = 0
+
+pub live is_playing = @phase is :ready | :riding
+
+fn set_out(new_day: Day, new_phase: Phase) {
+  @day = new_day
+  @phase = new_phase
+  @ride = new_day.ride()
+  @town = @ride.town
+  @camera = Camera.on(@ride)
+  @pilot = Pilot { route: new_day.route() }
+  @ticks_since_end = 0
+  controls.release_all()
+}
+
+pub fn start(new_day: Day) { set_out(new_day, :ready) }
+
+pub fn show_title() { set_out(:monday, :title) }
+
+pub fn hold(source: Str, control: Control) {
+  if not @is_playing { return }
+  controls.hold(source, control)
+  @phase = :riding
+}
+
+pub fn pause() {
+  controls.release_all()
+  if @is_playing { @phase = :paused }
+}
+
+// The clock stays stopped until the player touches a control again.
+pub fn resume() { if @phase == :paused { @phase = :ready } }
+
+// A key that's let go in another window is never reported.
+task pause_when_away {
+  loop {
+    await Window.wait_for(["blur"])
+    if @phase == :riding { pause() }
+  }
+}
 
 task play {
+  run while @phase is :title | :riding | :over
+
   var last_frame = await Window.next_frame(), unspent = 0.0
   loop {
     now = await Window.next_frame()
 
     // A hidden tab gets no frames, so a long gap counts as a short one.
-    seconds = min(now - last_frame, 100.0) / 1000.0
+    unspent += min(now - last_frame, 100.0) / 1000.0 * pace(@ride)
     last_frame = now
-    unspent += seconds
     while unspent >= tick {
       unspent -= tick
-      @ride.step(@pilot.controls(@ride))
+      advance()
     }
-
-    @camera.follow(@ride, seconds)
   }
+}
+
+fn advance() {
+  @camera.follow(@ride, tick)
+  if @ride.outcome() != :riding { return linger() }
+
+  @ride.step(if @phase == :title { @pilot.controls(@ride) } else { controls.take_controls() })
+  if @phase == :riding and @ride.outcome() != :riding { @phase = :over }
+}
+
+fn linger() {
+  @ticks_since_end += 1
+  if @phase == :over and @ticks_since_end >= ticks_before_result { @phase = :result }
+  if @phase == :title and @ticks_since_end >= ticks_between_demos { show_title() }
 }

@@ -34,3 +34,10 @@ pub fn Camera.sight(self, width: F64, height: F64) -> Bounds {
   (x, y) = ((@center.x / jump).round() * jump, (@center.y / jump).round() * jump)
   Bounds { left: x - half.x, top: y - half.y, right: x + half.x, bottom: y + half.y }.grown(jump)
 }
+
+// How fast the game runs. The last slide into the train is shown in slow motion, clock and all.
+pub fn pace(ride: Ride) -> F64 {
+  is_near_door = (ride.motion.bike.hinge - point(ride.town.door.x, 0.0)).length() < 420.0
+  is_sliding = ride.slide is not none and ride.motion.speed > 200.0
+  if is_near_door and is_sliding and ride.outcome() == :riding { 0.5 } else { 1.0 }
+}

@@ -1,5 +1,6 @@
 // The whole picture, from the camera's point of view.
 import ../game
+import ../rules/ending { ending_of }
 import ./bicycle { Bicycle }
 import ./fixtures { Fixtures }
 import ./ground { Streets }
@@ -15,7 +16,9 @@ task watch_window {
 }
 
 live in_sight = game.camera.sight(F64(@window_size.0), F64(@window_size.1))
-live is_leaving = game.ride.outcome() == :boarded
+
+// The train can't go while a bicycle is sticking out of it.
+live is_leaving = game.ride.outcome() != :riding and ending_of(game.ride) != :stuck
 
 pub view Stage() {
   live center = game.camera.center

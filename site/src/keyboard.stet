@@ -1,0 +1,37 @@
+// The keys: those that are held to ride, and the shortcuts that are pressed once.
+import widgets/shortcuts { Command }
+import ./controls { control_for }
+import ./game
+
+pub type Shortcut = pause | restart
+
+pub live commands: List<Command<Shortcut>> = if game.phase == :title { [] } else {
+  [
+    Command { id: :pause, label: "Pause", keys: "p" },
+    Command { id: :restart, label: "Start the day again", keys: "r" },
+  ]
+}
+
+var listener = shortcuts.Listener()
+
+pub fn press(event: KeyEvent) {
+  if event.ctrl or event.meta or event.alt { return }
+
+  if control_for(event.code) is some(control) {
+    // A Space that's still held from the ride mustn't press the button that appears after it.
+    if game.is_playing or event.repeat { event.prevent_default() }
+    game.hold(event.code, control)
+  } else if event.key == "Escape" and game.is_playing {
+    event.prevent_default()
+    game.pause()
+  } else if not event.repeat and @listener.press(event, @commands) is some(shortcut) {
+    run_shortcut(shortcut)
+  }
+}
+
+fn run_shortcut(shortcut: Shortcut) {
+  match shortcut {
+    :pause => if game.phase == :paused { game.resume() } else { game.pause() }
+    :restart => game.start(game.day)
+  }
+}

@@ -1,0 +1,10 @@
+// How to ride, for the title and the pause screen.
+
+pub view Help() {
+  <dl class="help">
+    <div><dt><kbd>"↑"</kbd></dt><dd>"Pedal"</dd></div>
+    <div><dt><kbd>"←"</kbd><kbd>"→"</kbd></dt><dd>"Steer"</dd></div>
+    <div><dt><kbd>"↓"</kbd></dt><dd>"Brake, back up"</dd></div>
+    <div><dt><kbd>"Space"</kbd></dt><dd>"Burst"</dd></div>
+  </dl>
+}

@@ -1,0 +1,32 @@
+.title {
+  position: absolute;
+  top: 50%;
+  left: clamp(1rem, 3vw, 4rem);
+  translate: 0 -50%;
+  width: 25rem;
+  max-height: calc(100% - 2rem);
+  overflow: auto;
+}
+
+h1 { font-size: 2.9rem; line-height: 1 }
+
+/* The middle of the title has a loose hinge too. */
+h1 span {
+  display: inline-block;
+  color: var(--primary-text);
+  transform-origin: 0 80%;
+  animation: droop 5s 1s infinite;
+}
+
+@keyframes droop {
+  0%, 12%, 85%, 100% { rotate: 0deg }
+  3%, 9% { rotate: -2deg }
+  6% { rotate: 2deg }
+  18% { rotate: 13deg }
+  23%, 80% { rotate: 8deg }
+}
+
+@media (max-width: 760px) and (orientation: portrait) {
+  .title { inset: auto 0.6rem 0.6rem; translate: none; width: auto; max-height: 72% }
+  h1 { font-size: 1.9rem }
+}
