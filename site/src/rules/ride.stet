@@ -17,9 +17,9 @@ pub const longest_ideal_slide: Int = 2 * ticks_per_second
 
 const jolt_per_speed = 0.04
 
-// Losing this much speed at once is a crash, which jolts a little less than a curb.
+// Losing this much speed at once is a crash.
 const crash_speed = 220.0
-const crash_roughness = 0.8
+const crash_roughness = 1.2
 
 pub type Outcome = riding | boarded | missed
 

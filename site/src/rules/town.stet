@@ -68,6 +68,19 @@ pub fn Town.ground_at(self, place: Vector) -> Ground {
   @tile(column, row).ground
 }
 
+// In an alley, the only open tiles nearby are the one ahead and the one behind.
+pub fn Town.is_alley(self, place: Vector) -> Bool {
+  (column, row) = cell_of(place)
+  var walls = 0
+  for right in -1..=1 {
+    for down in -1..=1 {
+      if @tile(column + right, row + down) is :house | :hedge | :water { walls += 1 }
+    }
+  }
+
+  walls >= 6
+}
+
 // How hard a wheel is hit by rolling a short way, where a curb is 1.
 pub fn Town.roughness(self, from: Vector, to: Vector) -> F64 {
   if cell_of(from) == cell_of(to) { return 0.0 }

@@ -1,0 +1,48 @@
+// All that's shown over the picture during a ride.
+import icons { Icon }
+import ../game
+import ../rules/advice { advice_for, seconds_text }
+import ../rules/latch { ticks_per_second }
+import ./gauges { Gauges }
+import ./minimap { Minimap }
+
+pub view Dashboard() {
+  <div class="dashboard">
+    <Departures/>
+    <div class="corner">
+      <Minimap/>
+      <div class="buttons">
+        <button class="icon" aria-label="Pause" on.click={game.pause()}>
+          <Icon name={icons.pause}/>
+        </button>
+      </div>
+    </div>
+    if game.phase is :ready | :riding | :paused {
+      <div class="bottom">
+        <Coach/>
+        <Gauges/>
+      </div>
+    }
+  </div>
+}
+
+view Departures() {
+  live seconds = seconds_text(game.ride.ticks_left)
+  live is_urgent = game.ride.ticks_left < 10 * ticks_per_second
+
+  <section class="departures" aria-label="Departures">
+    <h1>"{game.day.label}: {game.day.title}"</h1>
+    <p>"Doors close in"</p>
+    <p class="clock" class.urgent={@is_urgent} role="timer">{@seconds}</p>
+  </section>
+}
+
+view Coach() {
+  live text = if game.phase == :ready {
+    "Pedal when you're ready. The clock is waiting for you."
+  } else {
+    advice_for(game.ride).text
+  }
+
+  <p class="coach" role="status">{@text}</p>
+}

@@ -1,0 +1,44 @@
+.gauges {
+  display: grid;
+  grid-template-columns: repeat(6, 1fr);
+  gap: 0.3rem 1.1rem;
+  width: min(100%, 54rem);
+  padding: 0.55rem 1rem 0.4rem;
+  border-radius: 10px;
+  background: var(--ink);
+  color: var(--paper);
+}
+
+.gauge {
+  display: grid;
+  grid-template-columns: 1fr auto;
+  gap: 0.15rem;
+  min-width: 0;
+  font-size: 0.85rem;
+  line-height: 1.2;
+  white-space: nowrap;
+}
+
+.gauge span { font-weight: 600 }
+.gauge b { font-variant-numeric: tabular-nums }
+.gauge small { grid-column: 1 / -1; color: var(--state); font-size: 0.75rem }
+.bump { --state: #fff }
+.legs { --state: var(--bike) }
+
+.bar { position: relative; grid-column: 1 / -1; height: 10px; border-radius: 3px; background: #4a4563 }
+.bar i { display: block; height: 100%; border-radius: 3px; background: var(--state) }
+.bar u { position: absolute; top: -3px; bottom: -3px; width: 3px; margin-left: -1px; background: #fff }
+.hold .bar i { transition: width 0.15s }
+.hold.open .bar { outline: 1px dashed var(--state); background: none }
+.rattling span { animation: shiver 0.14s steps(2, jump-none) infinite }
+.beaten small { font-weight: 800 }
+
+@keyframes shiver {
+  from { translate: -1px 0.5px }
+  to { translate: 1px -0.5px }
+}
+
+@media (max-width: 700px) and (orientation: portrait) {
+  .gauges { grid-template-columns: repeat(3, 1fr); column-gap: 0.7rem; padding-inline: 0.7rem }
+  .gauge { font-size: 0.75rem }
+}

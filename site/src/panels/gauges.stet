@@ -1,0 +1,69 @@
+// The state of the bicycle: each latch's hold against the next jolt, its width, and the rider's legs.
+import ../game
+import ../rules/advice { next_bump }
+import ../rules/latch { Latch }
+
+pub view Gauges() {
+  live bump = next_bump(game.ride)
+  live latches = game.ride.latches
+
+  <section class="gauges" aria-label="The bicycle">
+    <Hold name="frame" label="Frame" latch={@latches.frame} jolt={@bump.jolt}/>
+    <Hold name="stem" label="Stem" latch={@latches.stem} jolt={@bump.jolt}/>
+    <Hold name="seat" label="Seat" latch={@latches.seat} jolt={@bump.jolt}/>
+    <div class="gauge bump">
+      <span>"{@bump.name} jolt"</span>
+      <b>{@bump.jolt}</b>
+      <div class="bar"><i style.width="{@bump.jolt}%"></i></div>
+      <small>"at this speed"</small>
+    </div>
+    <Fit/>
+    <Legs/>
+  </section>
+}
+
+// The needle is the next jolt, so a latch whose bar is short of it is about to go.
+view Hold(name: Literal, label: Str, latch: Latch, jolt: Int) {
+  is_beaten = not latch.is_open() and jolt > latch.hold()
+
+  <div class="gauge hold {name} {latch.state().name}" class.beaten={is_beaten}>
+    <span>{label}</span>
+    <b>if not latch.is_open() { "{latch.hold()}" }</b>
+    <div class="bar">
+      <i style.width="{latch.hold()}%"></i>
+      if not latch.is_open() { <u style.left="{jolt}%"></u> }
+    </div>
+    <small>if is_beaten { "about to go!" } else { {latch.state().name} }</small>
+  </div>
+}
+
+view Fit() {
+  live width = game.ride.motion.bike.width(game.ride.motion.course).round()
+  live door = game.town.door.width
+  live fits = @width <= @door
+
+  <div class="gauge fit {if @fits { "tight" } else { "open" }}">
+    <span>"Width"</span>
+    <b>{@width.to_fixed(0)}</b>
+    <div class="bar">
+      <i style.width="{min(@width / 2.0, 100.0)}%"></i>
+      <u style.left="{@door / 2.0}%"></u>
+    </div>
+    <small>"door is {@door.to_fixed(0)}"</small>
+  </div>
+}
+
+view Legs() {
+  live percent = (game.ride.legs.charge() * 100.0).round()
+  live word = match game.ride.legs {
+    :fresh => "ready"
+    :bursting(_) => "go go go"
+    :winded(_) => "winded"
+  }
+
+  <div class="gauge legs">
+    <span>"Burst"</span>
+    <div class="bar"><i style.width="{@percent}%"></i></div>
+    <small>{@word}</small>
+  </div>
+}

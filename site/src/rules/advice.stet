@@ -1,0 +1,60 @@
+// What the rider would like to know: what the next bump will do, and what to try now.
+import ./latch { Jolt, ticks_per_second }
+import ./ride { Ride, jolt_of }
+import ./tiles { Ground }
+import ./vector { direction, point }
+
+pub data Bump { name: Str, jolt: Jolt }
+
+// The first bump straight ahead, and the jolt that it would give at this speed. With none in
+// sight, it's a curb, which is the usual kind.
+pub fn next_bump(ride: Ride) -> Bump {
+  stride = direction(ride.motion.course) * 30.0
+  var here = ride.motion.bike.front_axle()
+  for _ in 0..30 {
+    roughness = ride.town.roughness(here, here + stride)
+    if roughness > 0.0 {
+      name = bump_name(ride.town.ground_at(here), ride.town.ground_at(here + stride))
+      return Bump { name, jolt: jolt_of(ride.motion.speed, roughness) }
+    }
+
+    here += stride
+  }
+
+  Bump { name: "Curb", jolt: jolt_of(ride.motion.speed, tiles.roughness(:road, :pavement)) }
+}
+
+table bump_name(from: Ground, to: Ground) -> Str {
+  :road | _ => "Curb"
+  _ | :strip => "Yellow strip"
+  _ | :cobbles => "Cobble"
+  _ | _ => "Curb"
+}
+
+pub table Advice | text: Str {
+  follow | "Follow the pink dots. The faster you take a curb, the harder it jolts."
+  rattling | "The frame is rattling. A jolt that beats its hold will open it."
+  hinged | "Hinged! Slow and sideways, but it turns on a coin. A burst pulls it straight."
+  wedged | "A straight bike can't turn in here. Back up, and jolt the frame on a curb or a wall."
+  luggage | "It has folded early. A burst will pull it back into a bicycle."
+  approach | "Line up with the door, and hit the yellow strip fast enough to open every latch."
+  slide | "Steer it in!"
+}
+
+pub fn advice_for(ride: Ride) -> Advice {
+  (bike, frame) = (ride.motion.bike, ride.latches.frame)
+  from_door = (bike.hinge - point(ride.town.door.x, 0.0)).length()
+  if ride.latches.are_all_open() { return if from_door < 500.0 { :slide } else { :luggage } }
+  if from_door < 1100.0 and not ride.town.is_alley(bike.hinge) { return :approach }
+  if frame.is_open() { return :hinged }
+  if ride.town.is_alley(bike.front_axle()) { return :wedged }
+  if frame.is_rattling() { :rattling } else { :follow }
+}
+
+// Ticks as seconds, rounded up to a tenth, so that a clock shows 0.0 only when time has run out.
+pub fn seconds_text(ticks: Int) -> Text {
+  tenths = (ticks * 10).ceil_div(ticks_per_second)
+  "{tenths / 10}.{tenths % 10}"
+}
+
+expect seconds_text(0) == "0.0" and seconds_text(1) == "0.1" and seconds_text(6000) == "50.0"
