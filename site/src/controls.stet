@@ -5,12 +5,12 @@ pub type Control = pedal | brake | left | right | burst
 
 // Keys are known by their place on the keyboard, so that WASD works in any layout.
 pub table control_for(code: Str) -> Control? {
-  "ArrowUp" or "KeyW" => :pedal
-  "ArrowDown" or "KeyS" => :brake
-  "ArrowLeft" or "KeyA" => :left
+  "ArrowUp" or "KeyW"    => :pedal
+  "ArrowDown" or "KeyS"  => :brake
+  "ArrowLeft" or "KeyA"  => :left
   "ArrowRight" or "KeyD" => :right
-  "Space" => :burst
-  else => none
+  "Space"                => :burst
+  else                   => none
 }
 
 // Each key is listed separately, since two of them can hold the same control.

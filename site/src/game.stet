@@ -53,7 +53,9 @@ pub fn pause() {
 }
 
 // The clock stays stopped until the player touches a control again.
-pub fn resume() { if @phase == :paused { @phase = :ready } }
+pub fn resume() {
+  if @phase == :paused { @phase = :ready }
+}
 
 // A key that's let go in another window is never reported.
 task pause_when_away {

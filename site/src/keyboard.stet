@@ -5,7 +5,9 @@ import ./game
 
 pub type Shortcut = pause | restart
 
-pub live commands: List<Command<Shortcut>> = if game.phase == :title { [] } else {
+pub live commands: List<Command<Shortcut>> = if game.phase == :title {
+  []
+} else {
   [
     Command { id: :pause, label: "Pause", keys: "p" },
     Command { id: :restart, label: "Start the day again", keys: "r" },

@@ -7,7 +7,12 @@ import ../rules/ending { ending_of }
 import ./help { Help }
 
 pub view Paused() {
-  <Dialog class="ticket" aria-label="Paused" on.close={game.resume()} on.keydown={keyboard.press(event)}>
+  <Dialog
+    class="ticket"
+    aria-label="Paused"
+    on.close={game.resume()}
+    on.keydown={keyboard.press(event)}
+  >
     <h2>"Paused"</h2>
     <p>"For once, the train will wait."</p>
     <Help/>
@@ -23,7 +28,12 @@ pub view Paused() {
 pub view Result() {
   live ending = ending_of(game.ride)
 
-  <AlertDialog class="ticket result" aria-label="Result" on.close={game.show_title()} on.keydown={keyboard.press(event)}>
+  <AlertDialog
+    class="ticket result"
+    aria-label="Result"
+    on.close={game.show_title()}
+    on.keydown={keyboard.press(event)}
+  >
     <h2>{@ending.headline}</h2>
     <p>{@ending.story}</p>
     <div class="row">

@@ -1,4 +1,5 @@
-// The state of the bicycle: each latch's hold against the next jolt, its width, and the rider's legs.
+// The state of the bicycle: each latch's hold against the next jolt, its width, and the rider's
+// legs.
 import ../game
 import ../rules/advice { next_bump }
 import ../rules/latch { Latch }
@@ -28,12 +29,16 @@ view Hold(name: Literal, label: Str, latch: Latch, jolt: Int) {
 
   <div class="gauge hold {name} {latch.state().name}" class.beaten={is_beaten}>
     <span>{label}</span>
-    <b>if not latch.is_open() { "{latch.hold()}" }</b>
+    <b>
+      if not latch.is_open() { "{latch.hold()}" }
+    </b>
     <div class="bar">
       <i style.width="{latch.hold()}%"></i>
       if not latch.is_open() { <u style.left="{jolt}%"></u> }
     </div>
-    <small>if is_beaten { "about to go!" } else { {latch.state().name} }</small>
+    <small>
+      if is_beaten { "about to go!" } else { {latch.state().name} }
+    </small>
   </div>
 }
 

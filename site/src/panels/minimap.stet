@@ -19,7 +19,7 @@ pub view Minimap() {
 }
 
 view Plan(town: Frozen<Town>, day: Day) {
-  for i, plot in town.plots(100, tile => tile is not :house | :hedge | :water) key i {
+  for i, plot in town.plots(100, tile => not tile.is_wall()) key i {
     <Area class="open-ground" bounds={plot.grown(4.0)}/>
   }
   <path class="train" d="M 0 -130 H {town.bounds().right}"/>

@@ -25,26 +25,29 @@ pub fn next_bump(ride: Ride) -> Bump {
 }
 
 table bump_name(from: Ground, to: Ground) -> Str {
-  :road | _ => "Curb"
-  _ | :strip => "Yellow strip"
-  _ | :cobbles => "Cobble"
-  _ | _ => "Curb"
+  :road | _        => "Curb"
+  _     | :strip   => "Yellow strip"
+  _     | :cobbles => "Cobble"
+  _     | _        => "Curb"
 }
 
 pub table Advice | text: Str {
-  follow | "Follow the pink dots. The faster you take a curb, the harder it jolts."
-  rattling | "The frame is rattling. A jolt that beats its hold will open it."
-  hinged | "Hinged! Slow and sideways, but it turns on a coin. A burst pulls it straight."
-  wedged | "A straight bike can't turn in here. Back up, and jolt the frame on a curb or a wall."
-  luggage | "It has folded early. A burst will pull it back into a bicycle."
-  approach | "Line up with the door, and hit the yellow strip fast enough to open every latch."
-  slide | "Steer it in!"
+  follow         | "Follow the pink dots. The faster you take a curb, the harder it jolts."
+  rattling       | "The frame is rattling. A jolt that beats its hold will open it."
+  hinged         | "Hinged! Slow and sideways, but it turns on a coin. A burst pulls it straight."
+  wedged         | "A straight bike can't turn in here. Back up, and jolt the frame on a curb or a wall."
+  luggage        | "It has folded early. A burst will pull it back into a bicycle."
+  approach       | "Line up with the door, and hit the yellow strip fast enough to open every latch."
+  slide          | "Steer it in!"
 }
 
 pub fn advice_for(ride: Ride) -> Advice {
   (bike, frame) = (ride.motion.bike, ride.latches.frame)
   from_door = (bike.hinge - point(ride.town.door.x, 0.0)).length()
-  if ride.latches.are_all_open() { return if from_door < 500.0 { :slide } else { :luggage } }
+  if ride.stance() == :luggage {
+    return if from_door < 500.0 { :slide } else { :luggage }
+  }
+
   if from_door < 1100.0 and not ride.town.is_alley(bike.hinge) { return :approach }
   if frame.is_open() { return :hinged }
   if ride.town.is_alley(bike.front_axle()) { return :wedged }

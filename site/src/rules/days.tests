@@ -5,13 +5,56 @@ import ./handling { Controls }
 import ./pilot { Pilot }
 import ./vector { point }
 
-fn piloted(day: Day) -> Ride {
-  var ride = day.ride(), pilot = Pilot { route: day.route() }
+fn piloted(day: Day, is_hurried: Bool) -> Ride {
+  var ride = day.ride(), pilot = Pilot { route: day.route(), is_hurried }
   while ride.outcome() == :riding { ride.step(pilot.controls(ride)) }
   ride
 }
 
-test "following the chalk on Monday ends in an ideal fold" { expect piloted(:monday).is_ideal() }
+test "following the chalk on Monday ends in an ideal fold" {
+  expect piloted(:monday, false).is_ideal()
+}
+
+test "every train can be caught without hurrying" {
+  for day in Day.all { expect piloted(day, false).outcome() == :boarded }
+}
+
+test "every day can be ridden both briskly and to an ideal fold" {
+  for day in Day.all {
+    ride = piloted(day, true)
+    expect ride.is_ideal() and ride.ticks_left >= Int(day.brisk) * 120
+  }
+}
+
+test "every map is a rectangle, and every route ends at its door" {
+  for day in Day.all {
+    streets = day.town()
+    expect map(day).lines().all(line => line.size == streets.column_count())
+    expect day.route().points.last()?.x == streets.door.x
+  }
+}
+
+// Floods the map from the start, and stays out of alleys.
+fn has_wide_way_to_train(day: Day) -> Bool {
+  streets = day.town()
+  var seen = Set<(Int, Int)>(), frontier: List<(Int, Int)> = [turns(day)[0]]
+  while frontier.pop() is some((column, row)) {
+    if row == 0 { return true }
+    if streets.tile(column, row).is_wall() or streets.is_alley(town.center_of(column, row)) {
+      continue
+    }
+
+    if seen.has((column, row)) { continue }
+    seen.add((column, row))
+    frontier.extend([(column + 1, row), (column - 1, row), (column, row + 1), (column, row - 1)])
+  }
+
+  false
+}
+
+test "every way to a train goes through an alley" {
+  for day in Day.all { expect not has_wide_way_to_train(day) }
+}
 
 const corner = """
   ===D===

@@ -2,13 +2,13 @@
 import ./carriage { has_entered }
 import ./ride { Ride }
 
-pub table Ending | headline: Str | story: Str {
-  ideal | "A perfect fold" | "It was a bicycle right up until it had to be luggage."
-  early | "The bicycle folded early" | "You made it, pushing your luggage. Next time, save a latch for the yellow strip."
-  bumped | "Bundled aboard" | "Folded and on the train, but with a bang. Line up with the door before the yellow strip."
-  unfolded | "Aboard, somehow" | "That isn't luggage, but it fit the door. Open all three latches to do it in style."
-  stuck | "Stuck in the door" | "All of it has to get through. The guard is writing something down."
-  missed | "Missed it" | "The train has gone, and the bicycle doesn't seem sorry."
+pub table Ending | headline: Str              | story: Str {
+  ideal          | "A perfect fold"           | "It was a bicycle right up until it had to be luggage."
+  early          | "The bicycle folded early" | "You made it, pushing your luggage. Next time, save a latch for the yellow strip."
+  bumped         | "Bundled aboard"           | "Folded and on the train, but with a bang. Line up with the door before the yellow strip."
+  unfolded       | "Aboard, somehow"          | "That isn't luggage, but it fit the door. Open all three latches to do it in style."
+  stuck          | "Stuck in the door"        | "All of it has to get through. The guard is writing something down."
+  missed         | "Missed it"                | "The train has gone, and the bicycle doesn't seem sorry."
 }
 
 pub fn ending_of(ride: Ride) -> Ending {
@@ -16,7 +16,10 @@ pub fn ending_of(ride: Ride) -> Ending {
   claim (result == :ideal) == ride.is_ideal()
 
   bike = ride.motion.bike
-  if ride.outcome() != :boarded { return if has_entered(bike) { :stuck } else { :missed } }
+  if ride.outcome() != :boarded {
+    return if has_entered(bike) { :stuck } else { :missed }
+  }
+
   if ride.is_ideal() { return :ideal }
   if not bike.is_folded() { return :unfolded }
   if ride.slide is none { :bumped } else { :early }

@@ -1,11 +1,13 @@
 // A rider who follows the chalk line. It rides behind the title, and shows the tests that each day
 // can be won.
+import ./advice { advice_for }
 import ./handling { Controls }
 import ./ride { Ride }
 import ./route { Route }
 import ./vector { turn_between }
 
-pub data Pilot { route: Route, leg: Int = 0 }
+// A pilot in a hurry bursts down every long straight.
+pub data Pilot { route: Route, is_hurried: Bool = false, leg: Int = 0 }
 
 pub fn Pilot.controls(edit self, ride: Ride) -> Controls {
   (here, course, speed) = (ride.motion.bike.hinge, ride.motion.course, ride.motion.speed)
@@ -15,9 +17,12 @@ pub fn Pilot.controls(edit self, ride: Ride) -> Controls {
   }
 
   is_hinged = ride.stance() == :hinged
-  target = @route.ahead(@leg, here, if is_hinged { 140.0 } else { 330.0 })
+  target = @route.ahead(@leg, here, if is_hinged { 180.0 } else { 330.0 })
   bend_ahead = turn_between(course, (@route.ahead(@leg, here, 330.0) - here).angle()).abs()
   is_too_fast = bend_ahead > 0.3 and speed > 400.0
-  steer = turn_between(course, (target - here).angle()) * 3.0
-  Controls { steer, pedal: not is_too_fast, brake: is_too_fast }
+  steer = turn_between(course, (target - here).angle()) * (if speed < 250.0 { 8.0 } else { 3.0 })
+  is_clear_ahead = steer.abs() < 0.2 and (@route.points[@leg + 1] - here).length() > 1500.0
+  is_stranded = advice_for(ride) == :luggage and not ride.town.is_alley(here)
+  burst = is_stranded or (@is_hurried and is_clear_ahead)
+  Controls { steer, pedal: not is_too_fast, brake: is_too_fast, burst }
 }

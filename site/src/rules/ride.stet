@@ -57,7 +57,14 @@ pub fn Ride.start(
   }
 }
 
-pub fn Ride.stance(self) -> Stance { @latches.stance(@legs.is_bursting()) }
+pub fn Ride.stance(self) -> Stance { @stance_when(@legs.is_bursting()) }
+
+// There's no room to fold up in an alley, so a bicycle that hasn't begun to stays hinged there.
+fn Ride.stance_when(self, is_bursting: Bool) -> Stance {
+  (stance, bike) = (@latches.stance(is_bursting), @motion.bike)
+  is_hemmed_in = @town.is_alley(bike.hinge) or @town.is_alley(bike.front_axle())
+  if stance == :luggage and bike.tuck() == 0.0 and is_hemmed_in { :hinged } else { stance }
+}
 
 // The shape alone decides this, and the latches have no say.
 pub fn Ride.outcome(self) -> Outcome {
@@ -121,13 +128,20 @@ fn Ride.move(self, controls: Controls, is_bursting: Bool) -> collision.Landing {
   claim result.motion.bike.is_clear_of(@town.solids)
   claim @latches.hold_up(result.motion.bike)
 
-  stance = @latches.stance(is_bursting)
+  stance = @stance_when(is_bursting)
   wanted = @motion.next(controls, @latches, stance, @town.ground_at(@motion.bike.hinge))
   collision.land(@motion, wanted, stance, @town.solids)
 }
 
 fn Ride.jolt_from(self, landing: collision.Landing) -> Jolt {
-  roughness = @town.roughness(@motion.bike.front_axle(), landing.motion.bike.front_axle())
+  // Folding up lifts the front wheel off the ground.
+  (before, after) = (@motion.bike, landing.motion.bike)
+  roughness = if after.tuck() > 0.0 {
+    0.0
+  } else {
+    @town.roughness(before.front_axle(), after.front_axle())
+  }
+
   crash = if landing.impact >= crash_speed { jolt_of(landing.impact, crash_roughness) } else { 0 }
   max(jolt_of(landing.motion.speed, roughness), crash)
 }

@@ -96,3 +96,22 @@ test "the train leaves on the tick" {
   expect ridden(start, Controls {}, 1199).outcome() == :riding
   expect ridden(start, Controls {}, 1200).outcome() == :missed
 }
+
+test "a bicycle that comes undone in an alley stays hinged until there's room to fold" {
+  alley = """
+    ===D===
+    ,,,,,,,
+    ,,,,,,,
+    ,,,,,,,
+    ###,###
+    ###,###
+    ###,###
+    ###,###
+    """
+
+  undone = Latches { frame: :open, stem: :open, seat: :open }
+  start = Ride.start(Frozen.of(Town(alley, 80.0)), center_of(3, 6), -pi / 2.0, undone, 10)
+    else panic("there's no room to start")
+  expect ridden(start, pedaling, 60).stance() == :hinged
+  expect ridden(start, pedaling, 240).motion.bike.is_folded()
+}

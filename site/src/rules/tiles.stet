@@ -25,6 +25,8 @@ pub table Tile | symbol: u8 | ground: Ground {
 
 pub fn Tile.from_symbol(symbol: u8) -> Tile? { Tile.all.first_where(tile => tile.symbol == symbol) }
 
+pub fn Tile.is_wall(self) -> Bool { self is :house | :hedge | :water }
+
 // How hard the front wheel is hit as it passes from one tile to another, where a curb is 1.
 pub table roughness(from: Ground, to: Ground) -> F64 {
   :road  | :road    => 0.0

@@ -31,7 +31,9 @@ pub fn Town.new(map: Str, door_width: F64) -> Town {
   var town = Town { rows, door: Door { x: center_of(door_column, 0).x, width: door_width } }
   for tile in Tile.all {
     for plot in town.plots(longest_side(tile), other => other == tile) {
-      if solid_on(plot, tile) is some(solid) { town.fixtures.push(Fixture { id: town.fixtures.size, tile, solid }) }
+      if solid_on(plot, tile) is some(solid) {
+        town.fixtures.push(Fixture { id: town.fixtures.size, tile, solid })
+      }
     }
   }
 
@@ -68,17 +70,14 @@ pub fn Town.ground_at(self, place: Vector) -> Ground {
   @tile(column, row).ground
 }
 
-// In an alley, the only open tiles nearby are the one ahead and the one behind.
+// An alley is one tile wide, so none of its tiles is part of an open square of four.
 pub fn Town.is_alley(self, place: Vector) -> Bool {
   (column, row) = cell_of(place)
-  var walls = 0
-  for right in -1..=1 {
-    for down in -1..=1 {
-      if @tile(column + right, row + down) is :house | :hedge | :water { walls += 1 }
-    }
-  }
-
-  walls >= 6
+  [(-1, -1), (1, -1), (1, 1), (-1, 1)].all(((right, down)) => {
+    @tile(column + right, row).is_wall()
+      or @tile(column, row + down).is_wall()
+      or @tile(column + right, row + down).is_wall()
+  })
 }
 
 // How hard a wheel is hit by rolling a short way, where a curb is 1.

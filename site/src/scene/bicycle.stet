@@ -13,7 +13,9 @@ pub view Bicycle(bike: Bike, latches: Latches) {
   lines = parts.map(part => through([part.capsule.from, part.capsule.to]))
 
   <path class="shadow" transform="translate(9 10)" d={lines.join(" ")}/>
-  for i, part in parts key i { <Piece kind={part.kind} line={lines[i]} radius={part.capsule.radius}/> }
+  for i, part in parts key i {
+    <Piece kind={part.kind} line={lines[i]} radius={part.capsule.radius}/>
+  }
   if parts.first_where(part => part.kind == :head) is some(head) {
     <Hat place={head.capsule.from.toward(head.capsule.to, 0.5)}/>
   }
@@ -24,8 +26,15 @@ pub view Bicycle(bike: Bike, latches: Latches) {
 
 view Piece(kind: PartKind, line: Str, radius: F64) {
   <path class="part" d={line} stroke-width={2.0 * radius} stroke-linecap="round"/>
-  <path class="paint {kind.name}" d={line} stroke-width={2.0 * (radius - outline)} stroke-linecap="round"/>
-  if kind is :wheel | :bag { <path class="trim {kind.name}" d={line} stroke-width={1.2 * radius}/> }
+  <path
+    class="paint {kind.name}"
+    d={line}
+    stroke-width={2.0 * (radius - outline)}
+    stroke-linecap="round"
+  />
+  if kind is :wheel | :bag {
+    <path class="trim {kind.name}" d={line} stroke-width={1.2 * radius}/>
+  }
 }
 
 view Hat(place: Vector) {
