@@ -1,5 +1,6 @@
 // The game in progress, and the loop that moves it on.
 import ./controls { Control }
+import ./records
 import ./rules/camera { Camera, pace }
 import ./rules/days { Day }
 import ./rules/handling { tick }
@@ -87,7 +88,12 @@ fn advance() {
   if @ride.outcome() != :riding { return linger() }
 
   @ride.step(if @phase == :title { @pilot.controls(@ride) } else { controls.take_controls() })
-  if @phase == :riding and @ride.outcome() != :riding { @phase = :over }
+  if @phase == :riding and @ride.outcome() != :riding { finish() }
+}
+
+fn finish() {
+  @phase = :over
+  records.enter(@day, @ride)
 }
 
 fn linger() {

@@ -1,7 +1,8 @@
 // Helpers for the page's tests.
-import test_tabs { BrowserTab, css, open_tab }
+import test_tabs { BrowserTab, css, open_tab, wait }
 import ./rules/geometry { Capsule }
-import ./rules/vector { Vector, point }
+import ./rules/route { Route }
+import ./rules/vector { Vector, point, turn_between }
 
 // Opens the page with a day ready to ride. Ten frames a second are enough, and keep tests quick.
 pub fn ready_for(button: Str) -> BrowserTab {
@@ -22,10 +23,33 @@ pub fn hinge(tab: BrowserTab) -> Vector {
   point(numbers[0], numbers[1])
 }
 
+// Where the arrow in front of the bicycle points.
+fn course(tab: BrowserTab) -> F64 { numbers_in(tab.attribute(css(".heading"), "transform"))[2].to_radians() }
+
 // The outline of a part, as it's drawn.
 pub fn drawn_part(tab: BrowserTab, index: Int) -> Capsule {
   target = css(".bicycle > :nth-child({index + 1} of .part)")
   ends = numbers_in(tab.attribute(target, "d"))
   width = numbers_in(tab.attribute(target, "stroke-width"))[0]
   Capsule { from: point(ends[0], ends[1]), to: point(ends[2], ends[3]), radius: width / 2.0 }
+}
+
+// Follows the chalk with the arrow keys, going only by what's drawn, until `is_done`.
+pub fn follow_route(tab: BrowserTab, route: Route, is_done: fn() -> Bool) {
+  tab.set_frame_rate(30)
+  tab.key_down("up")
+  var leg = 0, key = ""
+  while not is_done() {
+    here = hinge(tab)
+    is_past_turn = leg < route.last_leg()
+      and route.distance_from(leg + 1, here) <= route.distance_from(leg, here)
+    if is_past_turn { leg += 1 }
+
+    error = turn_between(course(tab), (route.ahead(leg, here, 240.0) - here).angle())
+    wanted = if error.abs() < 0.12 { "" } else if error > 0.0 { "right" } else { "left" }
+    if wanted != key and key != "" { tab.key_up(key) }
+    if wanted != key and wanted != "" { tab.key_down(wanted) }
+    key = wanted
+    wait(34ms)
+  }
 }

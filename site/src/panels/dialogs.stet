@@ -3,8 +3,12 @@ import widgets/dialog { AlertDialog, Dialog }
 import widgets/shortcuts
 import ../game
 import ../keyboard
+import ../records
+import ../rules/advice { seconds_text }
 import ../rules/ending { ending_of }
+import ../rules/logbook { catch_of }
 import ./help { Help }
+import ./stars { Goals }
 
 pub view Paused() {
   <Dialog
@@ -27,6 +31,7 @@ pub view Paused() {
 
 pub view Result() {
   live ending = ending_of(game.ride)
+  live caught = catch_of(game.ride)
 
   <AlertDialog
     class="ticket result"
@@ -36,8 +41,22 @@ pub view Result() {
   >
     <h2>{@ending.headline}</h2>
     <p>{@ending.story}</p>
+    if @caught is some(caught) {
+      <Goals day={game.day} caught={caught}/>
+      <p class="times">
+        "{seconds_text(caught.ticks_to_spare)} seconds to spare."
+        if records.logbook.best(game.day) is some(best) {
+          " Your best is {seconds_text(best.ticks_to_spare)}."
+        }
+      </p>
+    }
     <div class="row">
-      <button class="primary" autofocus on.click={game.start(game.day)}>"Ride again"</button>
+      if @caught is not none and game.day.next() is some(next) {
+        <button class="primary" autofocus on.click={game.start(next)}>"On to {next.label}"</button>
+        <button on.click={game.start(game.day)}>"Ride again"</button>
+      } else {
+        <button class="primary" autofocus on.click={game.start(game.day)}>"Ride again"</button>
+      }
       <button on.click={game.show_title()}>"Timetable"</button>
     </div>
   </AlertDialog>

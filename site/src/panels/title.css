@@ -26,6 +26,24 @@ h1 span {
   23%, 80% { rotate: 8deg }
 }
 
+.start { min-height: 2.8rem; font-size: 1.1rem }
+
+.timetable { padding: 0; border-top: 2px dashed #d3c6a8; list-style: none }
+.timetable li { margin: 0; border-bottom: 2px dashed #d3c6a8 }
+
+.timetable button {
+  display: grid;
+  grid-template-columns: 2.4rem 1fr auto auto;
+  align-items: center;
+  gap: 0.4rem;
+  width: 100%;
+  padding: 0.45rem 0.3rem;
+  font-weight: 400;
+  text-align: left;
+}
+
+.timetable button:hover { background: #f7e8c1 }
+
 @media (max-width: 760px) and (orientation: portrait) {
   .title { inset: auto 0.6rem 0.6rem; translate: none; width: auto; max-height: 72% }
   h1 { font-size: 1.9rem }

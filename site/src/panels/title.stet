@@ -1,14 +1,34 @@
 import ../game
+import ../records
+import ../rules/advice { seconds_text }
+import ../rules/days { Day }
 import ./help { Help }
+import ./stars { Stars }
 
 pub view Title() {
+  live next = records.logbook.next_day()
+
   <section class="ticket title">
     <h1>"The Bicycle " <span>"Folds"</span> " Early"</h1>
     <p>
       "You have a train to catch, and a bicycle that would rather be luggage. "
       "Curbs shake its latches loose. Take the tight corners bent, and arrive folded."
     </p>
-    <button class="primary" autofocus on.click={game.start(:monday)}>"Ride Monday"</button>
+    <button class="primary start" autofocus on.click={game.start(@next)}>"Ride {@next.label}"</button>
+    <ul class="timetable" aria-label="Timetable">
+      for day in Day.all { <li><Departure day={day}/></li> }
+    </ul>
     <Help/>
   </section>
+}
+
+view Departure(day: Day) {
+  live best = records.logbook.best(day)
+
+  <button class="plain day-{day.name}" on.click={game.start(day)}>
+    <b>{day.label[..3]}</b>
+    <span>{day.title}</span>
+    <small>if @best is some(best) { "{seconds_text(best.ticks_to_spare)} s spare" }</small>
+    <Stars day={day} caught={@best}/>
+  </button>
 }

@@ -36,7 +36,7 @@ pub type Ride {
   pub readonly slide: Int? = none,
 }
   claim @motion.bike.is_clear_of(@town.solids)
-  claim @ticks_left >= 0
+  claim 0 <= @ticks_left <= 255 * ticks_per_second
   claim @latches.hold_up(@motion.bike)
 
 // Returns none if there's no room for the bicycle at the start.

@@ -4,6 +4,7 @@ import ../rules/ending { ending_of }
 import ./bicycle { Bicycle }
 import ./fixtures { Fixtures }
 import ./ground { Streets }
+import ./svg { translate }
 import ./train { Tracks, Train }
 
 var window_size = Window.size()
@@ -27,6 +28,7 @@ pub view Stage() {
   <svg class="stage" viewBox="-500 -500 1000 1000" role="img" aria-label="The town, from above">
     <g transform="scale({@zoom}) translate({-@center.x} {-@center.y})">
       <Scenery/>
+      if game.is_playing { <Heading/> }
       <Commuter/>
     </g>
   </svg>
@@ -47,4 +49,15 @@ view Commuter() {
   <g class="bicycle" class.leaving={game.ride.outcome() == :boarded}>
     <Bicycle bike={game.ride.motion.bike} latches={game.ride.latches}/>
   </g>
+}
+
+// A crabbing bicycle doesn't point where it's going, so an arrow on the ground does.
+view Heading() {
+  live motion = game.ride.motion
+
+  <path
+    class="heading"
+    transform="{translate(@motion.bike.hinge)} rotate({@motion.course.to_degrees().to_fixed(1)})"
+    d="M 185 -15 l 16 15 l -16 15 M 225 -11 l 12 11 l -12 11"
+  />
 }

@@ -1,0 +1,59 @@
+import test_tabs { BrowserTab, css, open_blank_tab, open_tab, role, wait }
+import ./playing { follow_route, ready_for }
+
+with test_tabs
+
+fn with_saved(text: Str) -> BrowserTab {
+  tab = open_tab("/")
+  tab.store(:local, "logbook", text)
+  tab.reload()
+  tab
+}
+
+fn stars(tab: BrowserTab, day: Str) -> Text? {
+  tab.attribute(css(".day-{day} .stars"), "aria-label")
+}
+
+test "a whole ride by the keys is scored, saved and followed by the next day" {
+  set_time_limit(120s)
+  tab = ready_for("Ride Monday")
+  follow_route(tab, Day.monday.route(), () => tab.count(css(".train.leaving")) == 1)
+  clock = tab.texts(css(".clock"))[0]
+  wait(1200ms)
+  expect tab.is_visible("A perfect fold") and tab.count(css(".bicycle.leaving")) == 1
+  expect tab.count(css(".goals .won")) == 3
+  expect tab.texts(css(".times")) == ["{clock} seconds to spare. Your best is {clock}."]
+
+  tab.click("On to Tuesday")
+  expect tab.texts(role(:heading)) == ["Tuesday: The Hedge Maze"]
+  tab.reload()
+  expect stars(tab, "monday") == "3 of 3 stars" and stars(tab, "tuesday") == "0 of 3 stars"
+  expect tab.texts(css(".day-monday small")) == ["{clock} s spare"]
+    and tab.is_visible("Ride Tuesday")
+}
+
+test "the timetable shows each day's own stars, and any day can be ridden" {
+  tab = with_saved(
+    `{"days": {"monday": {"ticks_to_spare": 1206, "is_ideal": false},`
+      + `"friday": {"ticks_to_spare": 2880, "is_ideal": false}}}`
+  )
+  expect stars(tab, "monday") == "1 of 3 stars" and stars(tab, "friday") == "2 of 3 stars"
+  expect tab.texts(css(".day-monday small, .day-friday small")) == ["10.1 s spare", "24.0 s spare"]
+  tab.click(css(".day-thursday"))
+  expect tab.texts(role(:heading)) == ["Thursday: The Towpath"]
+  expect tab.texts(css(".clock, .fit small")) == ["55.0", "door is 76"]
+}
+
+test "the pilot's ride behind the title earns nothing" {
+  set_time_limit(120s)
+  tab = open_tab("/")
+  tab.set_frame_rate(10)
+  wait(23s)
+  expect tab.count(css(".bicycle.leaving")) == 1
+  expect stars(tab, "monday") == "0 of 3 stars" and tab.stored(:local, "logbook") is none
+}
+
+test "a logbook that can't be read counts as empty" {
+  tab = with_saved(`{"days": {"monday": {"ticks_to_spare": -5}}}`)
+  expect stars(tab, "monday") == "0 of 3 stars" and tab.is_visible("Ride Monday")
+}
