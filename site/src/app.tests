@@ -108,3 +108,13 @@ test "a rider who dawdles sees the train go, and can try again" {
   tab.press("enter")
   expect not tab.is_visible("Missed it") and tab.count(css(".train.leaving")) == 0
 }
+
+test "a curb calls out its jolt and the latch that it opened, and the words then go" {
+  tab = ready_for("Ride Monday")
+  tab.key_down("up")
+  wait(2900ms)
+  expect tab.texts(css(".callout.pop")) == ["Frame open!"]
+  expect tab.texts(css(".callout.thud")).last() == "28"
+  wait(1300ms)
+  expect tab.count(css(".callout")) == 0 and tab.count(css(".flock.flown")) == 1
+}

@@ -1,8 +1,10 @@
 // The game in progress, and the loop that moves it on.
 import ./controls { Control }
+import ./effects
 import ./records
 import ./rules/camera { Camera, pace }
 import ./rules/days { Day }
+import ./rules/events { events_between }
 import ./rules/handling { tick }
 import ./rules/latch { ticks_per_second }
 import ./rules/pilot { Pilot }
@@ -36,6 +38,7 @@ fn set_out(new_day: Day, new_phase: Phase) {
   @pilot = Pilot { route: new_day.route() }
   @ticks_since_end = 0
   controls.release_all()
+  effects.reset(new_day.route())
 }
 
 pub fn start(new_day: Day) { set_out(new_day, :ready) }
@@ -57,6 +60,8 @@ pub fn pause() {
 pub fn resume() {
   if @phase == :paused { @phase = :ready }
 }
+
+task put_out_pigeons { effects.reset(@day.route()) }
 
 // A key that's let go in another window is never reported.
 task pause_when_away {
@@ -84,11 +89,15 @@ task play {
 }
 
 fn advance() {
-  @camera.follow(@ride, tick)
-  if @ride.outcome() != :riding { return linger() }
-
+  before = copy @ride
   @ride.step(if @phase == :title { @pilot.controls(@ride) } else { controls.take_controls() })
-  if @phase == :riding and @ride.outcome() != :riding { finish() }
+  events = events_between(before, @ride)
+  effects.follow(@ride, events)
+  @camera.follow(@ride, tick)
+
+  if @ride.outcome() == :riding { return }
+  if @phase == :riding { finish() }
+  linger()
 }
 
 fn finish() {

@@ -24,13 +24,25 @@ pub fn Camera.follow(edit self, ride: Ride, seconds: F64) {
   target = Camera.on(ride)
   share = 1.0 - (-2.4 * seconds).exp()
   @center = @center.toward(target.center, share)
+  // A jolt knocks the picture, which then eases back.
+  @center += direction(ride.motion.course + 2.2) * (F64(ride.jolt) * 0.5)
   @span += (target.span - @span) * share
 }
 
+// How much of the town a window shows, across and down.
+fn extent(window: Vector, span: F64) -> Vector { window * (span / max(min(window.x, window.y), 1.0)) }
+
+// The title covers the left of a wide window, and the bottom of a tall one.
+pub fn Camera.beside_title(self, window: Vector) -> Camera {
+  shown = extent(window, @span)
+  shift = if window.x > window.y { point(-0.24 * shown.x, 0.0) } else { point(0.0, 0.3 * shown.y) }
+  Camera { ..self, center: @center + shift }
+}
+
 // All that a window of this size can show. It moves in jumps, so it seldom changes.
-pub fn Camera.sight(self, width: F64, height: F64) -> Bounds {
+pub fn Camera.sight(self, window: Vector) -> Bounds {
   jump = 240.0
-  half = point(width, height) * (street_span / 2.0 / max(min(width, height), 1.0))
+  half = extent(window, street_span) / 2.0
   (x, y) = ((@center.x / jump).round() * jump, (@center.y / jump).round() * jump)
   Bounds { left: x - half.x, top: y - half.y, right: x + half.x, bottom: y + half.y }.grown(jump)
 }

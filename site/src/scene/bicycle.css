@@ -17,9 +17,10 @@
 
 .lamp { fill: var(--state); stroke: var(--ink); stroke-width: 1.5 }
 
+.sparks-edge { stroke: var(--ink); stroke-width: 7 }
+.sparks { stroke: var(--amber); stroke-width: 4 }
+
 .rattle {
-  stroke: #ff7a1a;
-  stroke-width: 3.5;
   stroke-linecap: round;
   animation: rattle 0.2s steps(2, jump-none) infinite;
 }

@@ -7,6 +7,7 @@ import ../rules/vector { Vector }
 import ./svg { through, translate }
 
 const outline = 2.0
+const sparks = "M 0 -34 v -18 M 22 -28 l 11 -14 M -22 -28 l -11 -14 M 0 34 v 18 M 22 28 l 11 14 M -22 28 l -11 14"
 
 pub view Bicycle(bike: Bike, latches: Latches) {
   parts = bike.parts()
@@ -48,10 +49,10 @@ view Lamp(name: Literal, place: Vector, latch: Latch) {
   <g class="latch {name} {latch.state().name}" transform={translate(place)}>
     <circle class="lamp" r="5.5"/>
     if latch.is_rattling() {
-      <path
-        class="rattle"
-        d="M -13 -12 l -9 -9 M 13 -12 l 9 -9 M -13 12 l -9 9 M 13 12 l 9 9 M 0 -18 v -12 M 0 18 v 12"
-      />
+      <g class="rattle">
+        <path class="sparks-edge" d={sparks}/>
+        <path class="sparks" d={sparks}/>
+      </g>
     }
   </g>
 }

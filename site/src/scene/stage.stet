@@ -1,8 +1,10 @@
 // The whole picture, from the camera's point of view.
 import ../game
 import ../rules/ending { ending_of }
+import ../rules/vector { point }
 import ./bicycle { Bicycle }
 import ./fixtures { Fixtures }
+import ./flourishes { Callouts, Confetti, Pigeons, TireTracks }
 import ./ground { Streets }
 import ./svg { translate }
 import ./train { Tracks, Train }
@@ -16,20 +18,27 @@ task watch_window {
   }
 }
 
-live in_sight = game.camera.sight(F64(@window_size.0), F64(@window_size.1))
+live window = point(F64(@window_size.0), F64(@window_size.1))
+live camera = if game.phase == :title { game.camera.beside_title(@window) } else { game.camera }
+live in_sight = @camera.sight(@window)
 
 // The train can't go while a bicycle is sticking out of it.
 live is_leaving = game.ride.outcome() != :riding and ending_of(game.ride) != :stuck
+live is_ideal = game.ride.is_ideal()
 
 pub view Stage() {
-  live center = game.camera.center
-  live zoom = 1000.0 / game.camera.span
+  live center = @camera.center
+  live zoom = 1000.0 / @camera.span
 
   <svg class="stage" viewBox="-500 -500 1000 1000" role="img" aria-label="The town, from above">
     <g transform="scale({@zoom}) translate({-@center.x} {-@center.y})">
       <Scenery/>
+      if not @is_leaving { <TireTracks/> }
       if game.is_playing { <Heading/> }
       <Commuter/>
+      <Pigeons/>
+      if @is_ideal { <Confetti place={point(game.town.door.x, -140.0)}/> }
+      <Callouts/>
     </g>
   </svg>
 }
