@@ -6,6 +6,7 @@
   justify-content: space-between;
   align-items: start;
   gap: 0.5rem;
+  -webkit-user-select: none;
   user-select: none;
 }
 
@@ -30,11 +31,13 @@
   position: absolute;
   inset: auto 0 0;
   display: grid;
-  justify-items: center;
+  grid-template: "steering coach pedals" 1fr "steering gauges pedals" / auto 1fr auto;
+  place-items: end center;
   gap: 0.4rem;
 }
 
 .coach {
+  grid-area: coach;
   margin: 0;
   padding: 0.3rem 0.9rem;
   border: 2px solid var(--ink);
@@ -44,4 +47,16 @@
   font-size: 0.95rem;
   font-weight: 600;
   text-align: center;
+}
+
+@media (orientation: portrait) {
+  .bottom { grid-template: "coach coach" "gauges gauges" "steering pedals" / 1fr 1fr }
+}
+
+@media (max-width: 700px), (max-height: 500px) {
+  .dashboard { inset: 0.4rem }
+  .departures { padding: 0.4rem 0.6rem 0.2rem }
+  .departures h1 { font-size: 0.7rem }
+  .departures .clock { font-size: 1.7rem }
+  .coach { padding: 0.15rem 0.6rem; font-size: 0.75rem }
 }

@@ -5,6 +5,7 @@ import ../rules/advice { advice_for, seconds_text }
 import ../rules/latch { ticks_per_second }
 import ./gauges { Gauges }
 import ./minimap { Minimap }
+import ./pad { PedalPad, SteeringPad }
 
 pub view Dashboard() {
   <div class="dashboard">
@@ -21,6 +22,8 @@ pub view Dashboard() {
       <div class="bottom">
         <Coach/>
         <Gauges/>
+        <SteeringPad/>
+        <PedalPad/>
       </div>
     }
   </div>

@@ -1,4 +1,5 @@
 .gauges {
+  grid-area: gauges;
   display: grid;
   grid-template-columns: repeat(6, 1fr);
   gap: 0.3rem 1.1rem;
@@ -38,7 +39,12 @@
   to { translate: 1px -0.5px }
 }
 
-@media (max-width: 700px) and (orientation: portrait) {
-  .gauges { grid-template-columns: repeat(3, 1fr); column-gap: 0.7rem; padding-inline: 0.7rem }
-  .gauge { font-size: 0.75rem }
+@media (max-width: 1000px) {
+  .gauges { grid-template-columns: repeat(3, 1fr) 1.5fr 1fr 1fr; column-gap: 0.7rem; padding: 0.35rem 0.6rem 0.2rem }
+  .gauge { font-size: 0.7rem }
+  .gauge small { font-size: 0.65rem }
+}
+
+@media (max-width: 700px) {
+  .gauges { grid-template-columns: repeat(3, 1fr) }
 }

@@ -26,7 +26,7 @@ pub fn next_bump(ride: Ride) -> Bump {
 
 table bump_name(from: Ground, to: Ground) -> Str {
   :road | _        => "Curb"
-  _     | :strip   => "Yellow strip"
+  _     | :strip   => "Strip"
   _     | :cobbles => "Cobble"
   _     | _        => "Curb"
 }

@@ -39,6 +39,13 @@ pub fn Camera.beside_title(self, window: Vector) -> Camera {
   Camera { ..self, center: @center + shift }
 }
 
+// The dashboard covers the bottom of the window, and is deeper in a tall one.
+pub fn Camera.above_dashboard(self, window: Vector) -> Camera {
+  pixels = if window.x > window.y { 40.0 } else { 95.0 }
+  shift = extent(window, @span).y * pixels / max(window.y, 1.0)
+  Camera { ..self, center: @center + point(0.0, shift) }
+}
+
 // All that a window of this size can show. It moves in jumps, so it seldom changes.
 pub fn Camera.sight(self, window: Vector) -> Bounds {
   jump = 240.0

@@ -10,7 +10,7 @@ pub const tile_size = 120.0
 const eaves = 11.0
 
 // There are houses for this many tiles beyond the sides and the bottom of a map.
-pub const outskirts = 12
+const outskirts = 24
 
 // Something that stands in the town. It's drawn from the same solid that the bicycle hits.
 pub data Fixture { key id: Int, tile: Tile, solid: Solid }
@@ -89,8 +89,9 @@ pub fn Town.roughness(self, from: Vector, to: Vector) -> F64 {
 // Covers the wanted tiles with rectangles that don't overlap, of at most `longest` tiles a side.
 pub fn Town.plots(self, longest: Int, is_wanted: fn(Tile) -> Bool) -> List<Bounds> {
   var free = Set<(Int, Int)>(), in_order = List<(Int, Int)>()
-  for row in 0..@row_count() + outskirts {
-    for column in -outskirts..@column_count() + outskirts {
+  margin = if is_wanted(:house) { outskirts } else { 0 }
+  for row in 0..@row_count() + margin {
+    for column in -margin..@column_count() + margin {
       if not is_wanted(@tile(column, row)) { continue }
       free.add((column, row))
       in_order.push((column, row))

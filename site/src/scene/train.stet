@@ -4,7 +4,7 @@ import ../rules/geometry { Bounds }
 import ./svg { Area, Footprint }
 
 // How far the train and the tracks are drawn on each side of the door.
-const extent = 7000.0
+const extent = 8000.0
 
 pub view Tracks(door: Door) {
   span = Bounds { left: door.x - extent, top: -2 * depth, right: door.x + extent, bottom: 0.0 }

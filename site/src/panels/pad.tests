@@ -1,0 +1,52 @@
+import test_tabs { BrowserTab, css, open_blank_tab, wait }
+import ../playing { hinge }
+
+with test_tabs
+
+fn phone(width: Int, height: Int) -> BrowserTab {
+  tab = open_blank_tab()
+  tab.add_touch_screen()
+  tab.resize(width, height)
+  tab.visit("/")
+  tab.set_frame_rate(10)
+  tab.tap("Ride Monday")
+  tab
+}
+
+test "two thumbs pedal and steer at once, and lifting one leaves the other" {
+  tab = phone(390, 800)
+  start = hinge(tab)
+  tab.finger_down("Pedal", 10.0, 10.0)
+  tab.finger_down("Steer right", 10.0, 10.0, finger: 2)
+  wait(600ms)
+  expect hinge(tab).x > start.x + 50.0 and hinge(tab).y > start.y + 10.0
+  tab.finger_up(finger: 2)
+  expect tab.texts(css(".thumb.held")) == ["Pedal"]
+}
+
+test "a thumb that slides off, or whose touch is canceled, doesn't leave a button stuck" {
+  tab = phone(390, 800)
+  tab.finger_down("Pedal", 10.0, 10.0)
+  tab.finger_move(css(".departures"), 10.0, 10.0)
+  expect tab.count(css(".thumb.held")) == 1
+  tab.finger_up()
+  expect tab.count(css(".thumb.held")) == 0
+  tab.finger_down("Brake", 10.0, 10.0)
+  tab.cancel_touch()
+  expect tab.count(css(".thumb.held")) == 0
+}
+
+test "nothing on the dashboard overlaps or leaves a phone's screen, either way up" {
+  set_time_limit(120s)
+  for (width, height) in [(360, 700), (800, 370)] {
+    tab = phone(width, height)
+    boxes = tab.bounding_boxes(css(".departures, .corner, .coach, .gauges, .pad"))
+    expect boxes.size == 6
+    for i, box in boxes {
+      expect box.x >= 0.0 and box.x + box.width <= F64(width) and box.y + box.height <= F64(height)
+      expect not boxes[..i].any(other => other.overlaps(box))
+    }
+
+    tab.close()
+  }
+}
