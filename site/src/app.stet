@@ -5,6 +5,9 @@ import ./panels/dashboard { Dashboard }
 import ./panels/dialogs { Paused, Result }
 import ./panels/title { Title }
 import ./scene/stage { Stage }
+import ./sound { Speaker, WebAudio }
+
+with Speaker = WebAudio {}
 
 view Page() {
   <main class="light" on.keydown={keyboard.press(event)} on.keyup={controls.release(event.code)}>

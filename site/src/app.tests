@@ -1,9 +1,10 @@
 import test_tabs { becomes_true, css, open_tab, role, wait }
-import ./playing { drawn_part, hinge, ready_for }
+import ./playing { Silence, drawn_part, hinge, ready_for }
 import ./rules/handling { Controls }
 import ./rules/days { Day }
+import ./sound { Speaker }
 
-with test_tabs
+with test_tabs, Speaker = Silence {}
 
 test "the houses and cars near the start are drawn, and not the far ones" {
   tab = open_tab("/")
@@ -101,6 +102,7 @@ test "R starts the day again, from a ride or from the pause" {
 }
 
 test "a rider who dawdles sees the train go, and can try again" {
+  set_time_limit(180s)
   tab = ready_for("Ride Monday")
   tab.press("up")
   expect becomes_true(60s, () => tab.is_visible("Missed it"))

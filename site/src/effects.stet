@@ -46,16 +46,21 @@ pub fn follow(ride: Ride, events: [Event]) {
   startled = @flocks.find_where(flock => {
     not flock.has_flown and (flock.place - bike.hinge).length() < startling_distance
   })
+
   if startled is some(index) { @flocks[index].has_flown = true }
 
-  if @callouts.first() is some(oldest) and @ticks - oldest.born > callout_ticks { _ = @callouts.remove(0) }
+  if @callouts.first() is some(oldest) and @ticks - oldest.born > callout_ticks {
+    _ = @callouts.remove(0)
+  }
+
   call_out(ride, events)
 }
 
 // The words go beside the bicycle's path, so that they hide neither it nor the way ahead.
 fn call_out(ride: Ride, events: [Event]) {
   is_upright = ride.motion.course.sin().abs() > 0.7
-  first_line = ride.motion.bike.hinge + (if is_upright { point(260.0, 0.0) } else { point(0.0, -110.0) })
+  first_line =
+    ride.motion.bike.hinge + (if is_upright { point(260.0, 0.0) } else { point(0.0, -110.0) })
   for line, (text, tone) in events.filter_map(event => words_for(event, ride)) {
     place = first_line + point(0.0, -62.0 * F64(line))
     @callouts.push(Callout { id: @callouts_made, place, text, tone, born: @ticks })

@@ -8,6 +8,8 @@ import ./rules/events { events_between }
 import ./rules/handling { tick }
 import ./rules/latch { ticks_per_second }
 import ./rules/pilot { Pilot }
+import ./rules/tunes { notes_for, rattles }
+import ./sound { Speaker }
 
 // The clock waits while the rider is `ready`. When a ride is `over`, there's a moment to watch the
 // doors close before the `result` is shown.
@@ -41,7 +43,10 @@ fn set_out(new_day: Day, new_phase: Phase) {
   effects.reset(new_day.route())
 }
 
-pub fn start(new_day: Day) { set_out(new_day, :ready) }
+pub fn start(new_day: Day) {
+  Speaker.wake()
+  set_out(new_day, :ready)
+}
 
 pub fn show_title() { set_out(:monday, :title) }
 
@@ -94,6 +99,9 @@ fn advance() {
   events = events_between(before, @ride)
   effects.follow(@ride, events)
   @camera.follow(@ride, tick)
+  if @phase == :riding {
+    sound.play(events.flat_map(event => notes_for(event, @ride)) + rattles(@ride))
+  }
 
   if @ride.outcome() == :riding { return }
   if @phase == :riding { finish() }

@@ -2,8 +2,9 @@
 import widgets/shortcuts { Command }
 import ./controls { control_for }
 import ./game
+import ./sound
 
-pub type Shortcut = pause | restart
+pub type Shortcut = pause | restart | mute
 
 pub live commands: List<Command<Shortcut>> = if game.phase == :title {
   []
@@ -11,6 +12,7 @@ pub live commands: List<Command<Shortcut>> = if game.phase == :title {
   [
     Command { id: :pause, label: "Pause", keys: "p" },
     Command { id: :restart, label: "Start the day again", keys: "r" },
+    Command { id: :mute, label: "Sound on or off", keys: "m" },
   ]
 }
 
@@ -35,5 +37,6 @@ fn run_shortcut(shortcut: Shortcut) {
   match shortcut {
     :pause => if game.phase == :paused { game.resume() } else { game.pause() }
     :restart => game.start(game.day)
+    :mute => sound.toggle_mute()
   }
 }

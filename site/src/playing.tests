@@ -3,6 +3,16 @@ import test_tabs { BrowserTab, css, open_tab, wait }
 import ./rules/geometry { Capsule }
 import ./rules/route { Route }
 import ./rules/vector { Vector, point, turn_between }
+import ./rules/tunes { Note }
+import ./sound { Speaker }
+
+// The simulated browser has no Web Audio.
+pub data Silence {}
+
+pub Silence is Speaker {
+  fn wake(self) {}
+  fn play(self, _note: Note) {}
+}
 
 // Opens the page with a day ready to ride. Ten frames a second are enough, and keep tests quick.
 pub fn ready_for(button: Str) -> BrowserTab {
@@ -24,7 +34,9 @@ pub fn hinge(tab: BrowserTab) -> Vector {
 }
 
 // Where the arrow in front of the bicycle points.
-fn course(tab: BrowserTab) -> F64 { numbers_in(tab.attribute(css(".heading"), "transform"))[2].to_radians() }
+fn course(tab: BrowserTab) -> F64 {
+  numbers_in(tab.attribute(css(".heading"), "transform"))[2].to_radians()
+}
 
 // The outline of a part, as it's drawn.
 pub fn drawn_part(tab: BrowserTab, index: Int) -> Capsule {

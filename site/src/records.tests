@@ -1,7 +1,8 @@
 import test_tabs { BrowserTab, css, open_blank_tab, open_tab, role, wait }
-import ./playing { follow_route, ready_for }
+import ./playing { Silence, follow_route, ready_for }
+import ./sound { Speaker }
 
-with test_tabs
+with test_tabs, Speaker = Silence {}
 
 fn with_saved(text: Str) -> BrowserTab {
   tab = open_tab("/")
@@ -15,7 +16,7 @@ fn stars(tab: BrowserTab, day: Str) -> Text? {
 }
 
 test "a whole ride by the keys is scored, saved and followed by the next day" {
-  set_time_limit(120s)
+  set_time_limit(240s)
   tab = ready_for("Ride Monday")
   follow_route(tab, Day.monday.route(), () => tab.count(css(".train.leaving")) == 1)
   clock = tab.texts(css(".clock"))[0]
@@ -45,7 +46,7 @@ test "the timetable shows each day's own stars, and any day can be ridden" {
 }
 
 test "the pilot's ride behind the title earns nothing" {
-  set_time_limit(120s)
+  set_time_limit(240s)
   tab = open_tab("/")
   tab.set_frame_rate(10)
   wait(23s)

@@ -3,6 +3,7 @@ import icons { Icon }
 import ../game
 import ../rules/advice { advice_for, seconds_text }
 import ../rules/latch { ticks_per_second }
+import ../sound
 import ./gauges { Gauges }
 import ./minimap { Minimap }
 import ./pad { PedalPad, SteeringPad }
@@ -15,6 +16,14 @@ pub view Dashboard() {
       <div class="buttons">
         <button class="icon" aria-label="Pause" on.click={game.pause()}>
           <Icon name={icons.pause}/>
+        </button>
+        <button
+          class="icon"
+          aria-label="Mute"
+          aria-pressed={sound.is_muted}
+          on.click={sound.toggle_mute()}
+        >
+          <Icon name={if sound.is_muted { icons.volume_x } else { icons.volume_2 }}/>
         </button>
       </div>
     </div>

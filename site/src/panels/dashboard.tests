@@ -1,7 +1,8 @@
 import test_tabs { BrowserTab, css, role, wait }
-import ../playing { hinge, ready_for }
+import ../playing { Silence, hinge, ready_for }
+import ../sound { Speaker }
 
-with test_tabs
+with test_tabs, Speaker = Silence {}
 
 fn holds(tab: BrowserTab) -> List<Text> { tab.texts(css(".hold b")) }
 
@@ -58,4 +59,18 @@ test "the map marks where the bicycle is" {
   wait(1500ms)
   expect tab.attribute(css(".marker"), "cx") == hinge(tab).x.to_fixed(0)
   expect tab.attribute(css(".marker"), "cy") == "3060"
+}
+
+test "muting is remembered, and Space then bursts without pressing the button again" {
+  tab = ready_for("Ride Monday")
+  tab.click("Mute")
+  tab.press("space")
+  wait(300ms)
+  expect tab.attribute("Mute", "aria-pressed") == "true"
+  expect tab.texts(css(".legs small")) == ["go go go"]
+  tab.reload()
+  tab.click("Ride Monday")
+  expect tab.attribute("Mute", "aria-pressed") == "true"
+  tab.press("m")
+  expect tab.attribute("Mute", "aria-pressed") == "false"
 }

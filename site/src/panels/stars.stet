@@ -18,7 +18,9 @@ pub view Goals(day: Day, caught: Catch?) {
       is_won = has_star(day, caught, star)
       <li class.won={is_won}>
         <Badge is_won={is_won}/>
-        <span class="sr-only">if is_won { "Won: " } else { "Not won: " }</span>
+        <span class="sr-only">
+          if is_won { "Won: " } else { "Not won: " }
+        </span>
         match star {
           :caught => "Catch the train"
           :brisk => "Have {day.brisk} seconds to spare"

@@ -14,7 +14,9 @@ pub view Title() {
       "You have a train to catch, and a bicycle that would rather be luggage. "
       "Curbs shake its latches loose. Take the tight corners bent, and arrive folded."
     </p>
-    <button class="primary start" autofocus on.click={game.start(@next)}>"Ride {@next.label}"</button>
+    <button class="primary start" autofocus on.click={game.start(@next)}>
+      "Ride {@next.label}"
+    </button>
     <ul class="timetable" aria-label="Timetable">
       for day in Day.all { <li><Departure day={day}/></li> }
     </ul>
@@ -28,7 +30,9 @@ view Departure(day: Day) {
   <button class="plain day-{day.name}" on.click={game.start(day)}>
     <b>{day.label[..3]}</b>
     <span>{day.title}</span>
-    <small>if @best is some(best) { "{seconds_text(best.ticks_to_spare)} s spare" }</small>
+    <small>
+      if @best is some(best) { "{seconds_text(best.ticks_to_spare)} s spare" }
+    </small>
     <Stars day={day} caught={@best}/>
   </button>
 }

@@ -24,13 +24,16 @@ pub fn Camera.follow(edit self, ride: Ride, seconds: F64) {
   target = Camera.on(ride)
   share = 1.0 - (-2.4 * seconds).exp()
   @center = @center.toward(target.center, share)
+
   // A jolt knocks the picture, which then eases back.
   @center += direction(ride.motion.course + 2.2) * (F64(ride.jolt) * 0.5)
   @span += (target.span - @span) * share
 }
 
 // How much of the town a window shows, across and down.
-fn extent(window: Vector, span: F64) -> Vector { window * (span / max(min(window.x, window.y), 1.0)) }
+fn extent(window: Vector, span: F64) -> Vector {
+  window * (span / max(min(window.x, window.y), 1.0))
+}
 
 // The title covers the left of a wide window, and the bottom of a tall one.
 pub fn Camera.beside_title(self, window: Vector) -> Camera {

@@ -19,7 +19,13 @@ task watch_window {
 }
 
 live window = point(F64(@window_size.0), F64(@window_size.1))
-live camera = if game.phase == :title { game.camera.beside_title(@window) } else { game.camera.above_dashboard(@window) }
+
+live camera = if game.phase == :title {
+  game.camera.beside_title(@window)
+} else {
+  game.camera.above_dashboard(@window)
+}
+
 live in_sight = @camera.sight(@window)
 
 // The train can't go while a bicycle is sticking out of it.
