@@ -16,11 +16,11 @@
 ##################################,#######
 ##################################,#######
 #####################;;;;Y;#######,#######
-#####################;Y;;;;###,,,,,#######
-#####################;;;Y;;###,###########
-##############################,###########
-##############################,###########
-#########################,T,,,,,,T########
+;;;;;;;;Y;###########;Y;;;;###,,,,,#######
+;Y;~~~~;;;###########;;;Y;;###,###########
+;;;~~~~;;;####################,###########
+Y;;;;;;;Y;####################,###########
+;;;;;;;;;;###############,T,,,,,,T########
 ,,,T,,,,,,,T,,,T,,,,,,,,,,,,,,,,,,########
 ...........,,,,,..CCC....,,,,,,,,,########
 -----------,,,,,---------,,,,,,,,,########

@@ -70,6 +70,20 @@ pub fn Town.ground_at(self, place: Vector) -> Ground {
   @tile(column, row).ground
 }
 
+// Whether a plot has houses all round it, so that no street touches it.
+pub fn Town.is_backland(self, plot: Bounds) -> Bool {
+  ring = plot.grown(tile_size / 2.0)
+  (left, top) = cell_of(point(ring.left, ring.top))
+  (right, bottom) = cell_of(point(ring.right, ring.bottom))
+  for row in top..=bottom {
+    for column in left..=right {
+      if @tile(column, row) != :house { return false }
+    }
+  }
+
+  true
+}
+
 // An alley is one tile wide, so none of its tiles is part of an open square of four.
 pub fn Town.is_alley(self, place: Vector) -> Bool {
   (column, row) = cell_of(place)

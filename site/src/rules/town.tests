@@ -48,3 +48,8 @@ test "plots cover each wanted tile once, and no other" {
     }
   }
 }
+
+test "a plot is backland only if no street touches it, even at a corner" {
+  expect town.is_backland(around(center_of(2, 5), 60.0))
+  expect not town.is_backland(around(center_of(4, 4), 60.0))
+}

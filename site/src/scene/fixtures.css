@@ -32,3 +32,8 @@
 .crown-0 { fill: #58a05f }
 .crown-1 { fill: #74ad54 }
 .crown-2 { fill: #e59ab0 }
+
+.lawn { fill: #86b265; stroke: #47804f; stroke-width: 20 }
+.pond { fill: #5fa9c2; stroke: #d9cfb8; stroke-width: 10 }
+.beds { stroke: #e7a3b5; stroke-width: 24; stroke-linecap: round; stroke-dasharray: 0 30 }
+.parasol { fill: none; stroke: #fff7e3; stroke-width: 60; stroke-dasharray: 23.56 }

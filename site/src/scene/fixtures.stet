@@ -1,6 +1,8 @@
 // Everything that stands in the town. Each is drawn as its solid, with details inside that.
-import ../rules/geometry { Bounds, Solid }
+import math { pi }
+import ../rules/geometry { Bounds, Solid, around }
 import ../rules/town { Fixture, Town }
+import ../rules/vector { direction }
 import ./svg { Area, Footprint, translate, variety }
 
 // Only what's in sight is drawn, since the browser paints all of it again on every frame.
@@ -14,6 +16,7 @@ pub view Fixtures(town: Frozen<Town>, in_sight: Bounds) {
   for fixture in fixtures {
     core = fixture.solid.core
     match fixture.tile {
+      :house if is_garden(town.value, core) => <Garden core={core}/>
       :house => <Roof core={core}/>
       :car => <Car solid={fixture.solid}/>
       :stall => <Awning core={core}/>
@@ -94,6 +97,31 @@ view Roof(core: Bounds) {
       <path class="flues" d="M {offset - 12.0} 0 h 0 m 24 0 h 0"/>
     }
   </g>
+}
+
+// Some of the plots that nobody can ride up to are gardens, as a rest from all the roofs.
+fn is_garden(town: Town, core: Bounds) -> Bool {
+  min(core.width(), core.height()) > 300.0 and variety(core.center(), 11) < 6 and town.is_backland(core)
+}
+
+view Garden(core: Bounds) {
+  center = core.center()
+
+  <Area class="lawn" bounds={core.grown(-12.0)}/>
+  <g transform="{translate(center)} rotate({90 * variety(center, 4)})">
+    match variety(center, 3) {
+      0 => <rect class="pond" x="-20" y="10" width="150" height="110" rx="55"/>
+      1 => <path class="beds" d="M -20 30 h 150 M -20 74 h 150 M -20 118 h 150"/>
+      else => {
+        <circle class="paint-0" cx="70" cy="70" r="60"/>
+        <circle class="parasol" cx="70" cy="70" r="30"/>
+      }
+    }
+  </g>
+  for i in 0..=variety(center, 2) {
+    corner = direction(F64(variety(center, 4) + i) * pi / 2.0 + 1.25 * pi) * 135.0
+    <Tree core={around(center + corner, 0.0)}/>
+  }
 }
 
 view Car(solid: Solid) {

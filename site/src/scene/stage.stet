@@ -52,8 +52,8 @@ pub view Stage() {
 view Scenery() {
   live route = game.day.route()
 
-  <Tracks door={game.town.door}/>
   <Streets town={game.town} route={@route}/>
+  <Tracks door={game.town.door}/>
   <Fixtures town={game.town} in_sight={@in_sight}/>
   <g class="train" class.leaving={@is_leaving}>
     if @in_sight.top < 0.0 { <Train door={game.town.door} is_shut={@is_leaving}/> }
