@@ -120,3 +120,32 @@ test "a curb calls out its jolt and the latch that it opened, and the words then
   wait(1300ms)
   expect tab.count(css(".callout")) == 0 and tab.count(css(".flock.flown")) == 1
 }
+
+test "a ride pauses itself when the player goes to another tab" {
+  tab = ready_for("Ride Monday")
+  tab.key_down("up")
+  wait(500ms)
+  tab.hide()
+  wait(5s)
+  tab.show()
+  expect tab.is_visible("For once, the train will wait.") and tab.texts(css(".clock")) == ["49.5"]
+}
+
+test "leaving a ride for the timetable, and coming back, starts afresh" {
+  tab = ready_for("Ride Monday")
+  tab.key_down("up")
+  wait(3s)
+  tab.click("Pause")
+  tab.click("Timetable")
+  tab.click("Ride Monday")
+  wait(1s)
+  expect tab.texts(css(".clock")) == ["50.0"] and tab.count(css(".latch.tight")) == 3
+  expect tab.count(css(".callout")) == 0
+}
+
+test "random clicks and keys break nothing" {
+  set_time_limit(180s)
+  tab = open_tab("/")
+  tab.set_frame_rate(4)
+  expect tab.run_random_steps(40) succeeds
+}

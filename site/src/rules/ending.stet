@@ -4,9 +4,9 @@ import ./ride { Ride }
 
 pub table Ending | headline: Str              | story: Str {
   ideal          | "A perfect fold"           | "It was a bicycle right up until it had to be luggage."
-  early          | "The bicycle folded early" | "You made it, pushing your luggage. Next time, save a latch for the yellow strip."
+  early          | "The bicycle folded early" | "You made it, pushing your luggage. Next time, open the last latch on the yellow strip, at speed."
   bumped         | "Bundled aboard"           | "Folded and on the train, but with a bang. Line up with the door before the yellow strip."
-  unfolded       | "Aboard, somehow"          | "That isn't luggage, but it fit the door. Open all three latches to do it in style."
+  unfolded       | "Aboard, somehow"          | "That isn't luggage, but it fit the door. Fold it right up to do it in style."
   stuck          | "Stuck in the door"        | "All of it has to get through. The guard is writing something down."
   missed         | "Missed it"                | "The train has gone, and the bicycle doesn't seem sorry."
 }

@@ -1,48 +1,6 @@
 import math { pi }
-import ./latch { Hold }
+import ./runway { at_row, pedaling, ridden }
 import ./town { center_of }
-
-// There are two curbs and then the rumble strip, all in line with the door.
-const runway = """
-  ===D===
-  =======
-  =======
-  !!!!!!!
-  ,,,,,,,
-  ,,,,,,,
-  ,,,,,,,
-  ,,,,,,,
-  .......
-  .......
-  .......
-  .......
-  ,,,,,,,
-  ,,,,,,,
-  ,,,,,,,
-  ,,,,,,,
-  ,,,,,,,
-  ,,,,,,,
-  ,,,,,,,
-  """
-
-const pedaling = Controls { pedal: true }
-
-fn at_row(row: Int, door_width: F64, holds: (Hold, Hold, Hold)) -> Ride {
-  latches = Latches {
-    frame: shut_with(holds.0),
-    stem: shut_with(holds.1),
-    seat: shut_with(holds.2),
-  }
-
-  Ride.start(Frozen.of(Town(runway, door_width)), center_of(3, row), -pi / 2.0, latches, 10)
-    else panic("there's no room to start")
-}
-
-fn ridden(start: Ride, controls: Controls, ticks: Int = 1200) -> Ride {
-  var ride = copy start
-  for _ in 0..ticks { ride.step(controls) }
-  ride
-}
 
 fn holds(ride: Ride) -> (Int, Int, Int) {
   (ride.latches.frame.hold(), ride.latches.stem.hold(), ride.latches.seat.hold())
