@@ -94,6 +94,14 @@ pub fn Ride.step(edit self, controls: Controls) {
   claim if was_riding { is_fair(old @latches.stem, @jolt, @latches.stem) }
   claim if was_riding { is_fair(old @latches.seat, @jolt, @latches.seat) }
 
+  // Every latch that's shut feels the jolt.
+  claim if was_riding and not old @latches.frame.is_open() {
+    @latches.frame == (old @latches.frame).after(@jolt)
+  }
+
+  claim if was_riding { @latches.stem == (old @latches.stem).after(@jolt) }
+  claim if was_riding { @latches.seat == (old @latches.seat).after(@jolt) }
+
   // Only the frame's latch ever shuts again, and only in a burst.
   claim if old @latches.frame.is_open() { @latches.frame.is_open() or @legs.is_bursting() }
   claim if old @latches.stem.is_open() { @latches.stem.is_open() }

@@ -38,8 +38,13 @@ pub fn at_row(row: Int, door_width: F64, holds: (Hold, Hold, Hold), off_center: 
     seat: shut_with(holds.2),
   }
 
-  Ride.start(Frozen.of(Town(runway, door_width)), center_of(3, row) + point(off_center, 0.0), -pi / 2.0, latches, 10)
-    else panic("there's no room to start")
+  Ride.start(
+    Frozen.of(Town(runway, door_width)),
+    center_of(3, row) + point(off_center, 0.0),
+    -pi / 2.0,
+    latches,
+    10,
+  ) else panic("there's no room to start")
 }
 
 pub fn ridden(start: Ride, controls: Controls, ticks: Int = 1200) -> Ride {

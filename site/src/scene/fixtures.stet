@@ -101,7 +101,9 @@ view Roof(core: Bounds) {
 
 // Some of the plots that nobody can ride up to are gardens, as a rest from all the roofs.
 fn is_garden(town: Town, core: Bounds) -> Bool {
-  min(core.width(), core.height()) > 300.0 and variety(core.center(), 11) < 6 and town.is_backland(core)
+  min(core.width(), core.height()) > 300.0
+    and variety(core.center(), 11) < 6
+    and town.is_backland(core)
 }
 
 view Garden(core: Bounds) {
