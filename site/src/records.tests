@@ -17,20 +17,23 @@ fn stars(tab: BrowserTab, day: Str) -> Text? {
 
 test "a whole ride by the keys is scored, saved and followed by the next day" {
   set_time_limit(240s)
-  tab = ready_for("Ride Monday")
+  tab = with_saved(`{"days": {"monday": {"ticks_to_spare": 4200, "is_ideal": false}}}`)
+  tab.click(css(".day-monday"))
   follow_route(tab, Day.monday.route(), () => tab.count(css(".train.leaving")) == 1)
   clock = tab.texts(css(".clock"))[0]
   wait(1200ms)
   expect tab.is_visible("A perfect fold") and tab.count(css(".bicycle.leaving")) == 1
   expect tab.count(css(".goals .won")) == 3
-  expect tab.texts(css(".times")) == ["{clock} seconds to spare. Your best is {clock}."]
+  expect tab.texts(css(".times")) == ["{clock} seconds to spare. Your best is 35.0."]
+
+  // Monday's door is at 1020, and is 96 wide.
+  expect tab.attribute(css(".train > :nth-child(2 of .body)"), "x") == "1068"
 
   tab.click("On to Tuesday")
   expect tab.texts(role(:heading)) == ["Tuesday: The Hedge Maze"]
   tab.reload()
   expect stars(tab, "monday") == "3 of 3 stars" and stars(tab, "tuesday") == "0 of 3 stars"
-  expect tab.texts(css(".day-monday small")) == ["{clock} s spare"]
-    and tab.is_visible("Ride Tuesday")
+  expect tab.texts(css(".day-monday small")) == ["35.0 s spare"] and tab.is_visible("Ride Tuesday")
 }
 
 test "the timetable shows each day's own stars, and any day can be ridden" {

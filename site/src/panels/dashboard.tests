@@ -28,6 +28,8 @@ test "the gauges warn of the jolt that opens the frame, and then show it open" {
   wait(2400ms)
   expect holds(tab) == ["26", "61", "86"] and states(tab) == ["about to go!", "tight", "tight"]
   expect tab.texts(css(".bump span, .bump b")) == ["Curb jolt", "28"]
+  expect tab.attribute(css(".hold.stem i"), "style")?.contains("61%") == true
+  expect tab.attribute(css(".hold.stem u"), "style")?.contains("28%") == true
   expect tab.has_text(role(:status), "The frame is rattling.")
 
   wait(800ms)

@@ -1,0 +1,41 @@
+import test_tabs { BrowserTab, css, wait }
+import ../playing { Silence, ready_for }
+import ../sound { Speaker }
+
+with test_tabs, Speaker = Silence {}
+
+fn outline_of(tab: BrowserTab, target: Str) -> List<F64?> {
+  ["x", "y", "width", "height", "rx"].map(name => tab.attribute(css(target), name)?.to_float())
+}
+
+fn curb_at(tab: BrowserTab, path: Str) -> Bool {
+  tab.attribute(css(".curbs"), "d") is some(curbs) and curbs.contains(path)
+}
+
+// The car is on columns 5 to 7 of row 26, and stands 4 in from the edges of its tiles.
+test "a parked car is drawn over just the ground that's solid" {
+  tab = ready_for("Ride Monday")
+  expect outline_of(tab, ".solid.car") == [604.0, 3124.0, 352.0, 112.0, 32.0]
+}
+
+// The raised crossing covers columns 11 to 15, and the bicycle starts in row 25.
+test "curbs are drawn at both ends of the crossing, and not along the open road" {
+  tab = ready_for("Ride Monday")
+  expect curb_at(tab, "M 1320.0 3000.0 L 1320.0 3120.0")
+  expect curb_at(tab, "M 1920.0 3120.0 L 1920.0 3000.0")
+  expect not curb_at(tab, "M 1200.0 3000.0 L 1200.0 3120.0")
+}
+
+test "the chalk runs through each turn, and in at the door" {
+  tab = ready_for("Ride Monday")
+  turns = "300.0 3060.0 L 3660.0 3060.0 L 3660.0 2220.0 L 4140.0 2220.0 L 4140.0 1500.0"
+  expect tab.attribute(css(".chalk"), "d") == "M {turns} L 1020.0 1500.0 L 1020.0 -200.0"
+}
+
+test "the arrow shows the course of a crabbing bicycle, and not where it points" {
+  tab = ready_for("Ride Monday")
+  tab.key_down("up")
+  wait(4s)
+  expect tab.count(css(".latch.frame.open")) == 1
+  expect tab.attribute(css(".heading"), "transform")?.ends_with("rotate(0.0)") == true
+}
