@@ -82,7 +82,7 @@ test "pausing holds the bicycle still, and forgets the keys that were down" {
   expect tab.is_visible("For once, the train will wait.") and hinge(tab) == stopped
   tab.press("p")
   expect not tab.is_visible("For once, the train will wait.")
-  tab.press("up")
+  tab.press("right")
   wait(2s)
   expect (hinge(tab) - stopped).length() < 100.0
 }

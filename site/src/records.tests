@@ -1,5 +1,5 @@
 import test_tabs { BrowserTab, css, open_blank_tab, open_tab, role, wait }
-import ./playing { Silence, follow_route, ready_for }
+import ./playing { Silence, follow_route }
 import ./sound { Speaker }
 
 with test_tabs, Speaker = Silence {}
@@ -19,11 +19,17 @@ test "a whole ride by the keys is scored, saved and followed by the next day" {
   set_time_limit(240s)
   tab = with_saved(`{"days": {"monday": {"ticks_to_spare": 4200, "is_ideal": false}}}`)
   tab.click(css(".day-monday"))
+
+  // A late start costs this ride the star that the saved one has.
+  tab.set_frame_rate(10)
+  tab.press("left")
+  wait(5s)
   follow_route(tab, Day.monday.route(), () => tab.count(css(".train.leaving")) == 1)
   clock = tab.texts(css(".clock"))[0]
   wait(1200ms)
   expect tab.is_visible("A perfect fold") and tab.count(css(".bicycle.leaving")) == 1
-  expect tab.count(css(".goals .won")) == 3
+  expect tab.count(css(".goals .won")) == 2
+  expect tab.has_text(css(".goals li:not(.won)"), "Have 27 seconds to spare")
   expect tab.texts(css(".times")) == ["{clock} seconds to spare. Your best is 35.0."]
 
   // Monday's door is at 1020, and is 96 wide.

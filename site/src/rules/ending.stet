@@ -24,3 +24,14 @@ pub fn ending_of(ride: Ride) -> Ending {
   if not bike.is_folded() { return :unfolded }
   if ride.slide is none { :bumped } else { :early }
 }
+
+pub fn is_train_leaving(ride: Ride) -> Bool {
+  claim if ride.outcome() == :boarded { result }
+
+  // It never leaves before time without the rider, or with a bicycle sticking out of it.
+  claim if result and ride.outcome() != :boarded {
+    ride.ticks_left == 0 and not has_entered(ride.motion.bike)
+  }
+
+  ride.outcome() != :riding and ending_of(ride) != :stuck
+}

@@ -1,6 +1,6 @@
 // The whole picture, from the camera's point of view.
 import ../game
-import ../rules/ending { ending_of }
+import ../rules/ending { is_train_leaving }
 import ../rules/vector { point }
 import ./bicycle { Bicycle }
 import ./fixtures { Fixtures }
@@ -28,8 +28,7 @@ live camera = if game.phase == :title {
 
 live in_sight = @camera.sight(@window)
 
-// The train can't go while a bicycle is sticking out of it.
-live is_leaving = game.ride.outcome() != :riding and ending_of(game.ride) != :stuck
+live is_leaving = is_train_leaving(game.ride)
 live is_ideal = game.ride.is_ideal()
 
 pub view Stage() {

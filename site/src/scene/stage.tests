@@ -39,3 +39,12 @@ test "the arrow shows the course of a crabbing bicycle, and not where it points"
   expect tab.count(css(".latch.frame.open")) == 1
   expect tab.attribute(css(".heading"), "transform")?.ends_with("rotate(0.0)") == true
 }
+
+// The third curb comes after 4.7 seconds, and leaves the stem with a hold of 37 and the seat 62.
+test "each latch's lamp shows that latch, and only a loose one throws sparks" {
+  tab = ready_for("Ride Monday")
+  tab.key_down("up")
+  wait(5s)
+  expect tab.count(css(".latch.frame.open, .latch.stem.rattling, .latch.seat.tight")) == 3
+  expect tab.count(css(".rattle")) == 1 and tab.count(css(".latch.stem .rattle")) == 1
+}
