@@ -24,10 +24,12 @@ pub fn Camera.follow(edit self, ride: Ride, seconds: F64) {
   target = Camera.on(ride)
   share = 1.0 - (-2.4 * seconds).exp()
   @center = @center.toward(target.center, share)
-
-  // A jolt knocks the picture, which then eases back.
-  @center += direction(ride.motion.course + 2.2) * (F64(ride.jolt) * 0.5)
   @span += (target.span - @span) * share
+
+  // A jolt knocks the picture, which then eases back. A finished ride keeps its last jolt for good.
+  if ride.outcome() == :riding {
+    @center += direction(ride.motion.course + 2.2) * (F64(ride.jolt) * 0.5)
+  }
 }
 
 // How much of the town a window shows, across and down.

@@ -1,6 +1,6 @@
 import ./days { Day }
 import ./geometry { around }
-import ./handling { tick }
+import ./handling { Controls, tick }
 import ./pilot { Pilot }
 import ./runway { at_row, pedaling, ridden }
 
@@ -25,4 +25,13 @@ test "only luggage that's sliding at the door is slowed down" {
   expect pace(ridden(at_row(7, 80.0, (9, 9, 9)), pedaling, 200)) == 0.5
   expect pace(ridden(at_row(7, 96.0, (100, 100, 100)), pedaling, 200)) == 1.0
   expect pace(ridden(at_row(17, 80.0, (9, 9, 9)), pedaling, 200)) == 1.0
+}
+
+test "a jolt on a ride's very last tick doesn't keep knocking the picture" {
+  // The first curb comes 164 ticks after setting off, so this wait puts it on the last of 1,200.
+  ride = ridden(ridden(at_row(17, 96.0, (100, 100, 100)), Controls {}, 1036), pedaling)
+  expect ride.outcome() == :missed and ride.jolt == 28
+  var camera = Camera.on(ride)
+  for _ in 0..120 { camera.follow(ride, tick) }
+  expect camera == Camera.on(ride)
 }
