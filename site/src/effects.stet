@@ -60,7 +60,7 @@ pub fn follow(ride: Ride, events: [Event]) {
 fn call_out(ride: Ride, events: [Event]) {
   is_upright = ride.motion.course.sin().abs() > 0.7
   first_line =
-    ride.motion.bike.hinge + (if is_upright { point(260.0, 0.0) } else { point(0.0, -110.0) })
+    ride.motion.bike.hinge + (if is_upright { point(-250.0, 0.0) } else { point(0.0, -110.0) })
   for line, (text, tone) in events.filter_map(event => words_for(event, ride)) {
     place = first_line + point(0.0, -62.0 * F64(line))
     @callouts.push(Callout { id: @callouts_made, place, text, tone, born: @ticks })

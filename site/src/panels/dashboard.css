@@ -18,7 +18,13 @@
   font-family: ui-monospace, "DejaVu Sans Mono", monospace;
 }
 
-.departures h1 { margin: 0; color: var(--paper); font: inherit; font-size: 0.85rem; font-weight: 700 }
+.departures h1 {
+  margin: 0;
+  color: var(--paper);
+  font: inherit;
+  font-size: 0.85rem;
+  font-weight: 700;
+}
 .departures p { margin: 0; font-size: 0.75rem }
 .departures .clock { font-size: 2.6rem; font-weight: 700; line-height: 1.1 }
 .clock.urgent { color: #ff8a9e }

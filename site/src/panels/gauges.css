@@ -26,9 +26,22 @@
 .bump { --state: #fff }
 .legs { --state: var(--bike) }
 
-.bar { position: relative; grid-column: 1 / -1; height: 10px; border-radius: 3px; background: #4a4563 }
+.bar {
+  position: relative;
+  grid-column: 1 / -1;
+  height: 10px;
+  border-radius: 3px;
+  background: #4a4563;
+}
 .bar i { display: block; height: 100%; border-radius: 3px; background: var(--state) }
-.bar u { position: absolute; top: -3px; bottom: -3px; width: 3px; margin-left: -1px; background: #fff }
+.bar u {
+  position: absolute;
+  top: -3px;
+  bottom: -3px;
+  width: 3px;
+  margin-left: -1px;
+  background: #fff;
+}
 .hold .bar i { transition: width 0.15s }
 .hold.open .bar { outline: 1px dashed var(--state); background: none }
 .rattling span { animation: shiver 0.14s steps(2, jump-none) infinite }
@@ -40,7 +53,11 @@
 }
 
 @media (max-width: 1000px) {
-  .gauges { grid-template-columns: repeat(3, 1fr) 1.5fr 1fr 1fr; column-gap: 0.7rem; padding: 0.35rem 0.6rem 0.2rem }
+  .gauges {
+    grid-template-columns: repeat(3, 1fr) 1.5fr 1fr 1fr;
+    column-gap: 0.7rem;
+    padding: 0.35rem 0.6rem 0.2rem;
+  }
   .gauge { font-size: 0.7rem }
   .gauge small { font-size: 0.65rem }
 }

@@ -1,4 +1,8 @@
-.minimap { width: clamp(6.5rem, min(15vw, 26vh), 12rem); border-radius: 10px; background: var(--ink) }
+.minimap {
+  width: clamp(6.5rem, min(15vw, 26vh), 12rem);
+  border-radius: 10px;
+  background: var(--ink);
+}
 .open-ground { fill: #5d5878 }
 .train { stroke: #e2574c; stroke-width: 190 }
 .route { fill: none; stroke: #ff9db4; stroke-width: 55; stroke-linejoin: round }

@@ -45,6 +45,13 @@ h1 span {
 .timetable button:hover { background: #f7e8c1 }
 
 @media (orientation: portrait) {
-  .title { inset: auto 0.6rem 0.6rem; translate: none; width: auto; max-width: 28rem; max-height: 68%; margin-inline: auto }
+  .title {
+    inset: auto 0.6rem 0.6rem;
+    translate: none;
+    width: auto;
+    max-width: 28rem;
+    max-height: 68%;
+    margin-inline: auto;
+  }
   h1 { font-size: 1.9rem }
 }

@@ -1,4 +1,11 @@
-.track { fill: none; stroke: #2b2350; stroke-opacity: 0.13; stroke-width: 9; stroke-linecap: round; stroke-linejoin: round }
+.track {
+  fill: none;
+  stroke: #2b2350;
+  stroke-opacity: 0.13;
+  stroke-width: 9;
+  stroke-linecap: round;
+  stroke-linejoin: round;
+}
 
 .breast { fill: #b4b8cc; stroke: #565a75; stroke-width: 1.5 }
 .nape { fill: #5d7f8c }

@@ -4,14 +4,26 @@
 .ground-platform { fill: url(#platform) }
 .ground-strip { fill: url(#strip) }
 
-.lanes, .gutters, .curbs, .warning { fill: #8f8a94; font-size: 44px; font-weight: 800; letter-spacing: 8px; text-anchor: middle }
+.lanes, .gutters, .curbs, .warning {
+  fill: #8f8a94;
+  font-size: 44px;
+  font-weight: 800;
+  letter-spacing: 8px;
+  text-anchor: middle;
+}
 
 .chalk { fill: none }
 .lanes { stroke: #8e93a3; stroke-width: 7 }
 .gutters { stroke: #3d4253; stroke-width: 24; stroke-linecap: square }
 .curbs { stroke: #fff7e3; stroke-width: 14; stroke-dasharray: 26 4; stroke-dashoffset: -2 }
 
-.warning { fill: #8f8a94; font-size: 44px; font-weight: 800; letter-spacing: 8px; text-anchor: middle }
+.warning {
+  fill: #8f8a94;
+  font-size: 44px;
+  font-weight: 800;
+  letter-spacing: 8px;
+  text-anchor: middle;
+}
 
 .chalk {
   stroke: #ff6f91;

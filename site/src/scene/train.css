@@ -3,7 +3,13 @@
 .windows { stroke: #cfe8f2; stroke-width: 12; stroke-dasharray: 125 40 }
 .floor { fill: #4a4c6b }
 .mat { fill: none; stroke: #7c7fa6; stroke-width: 6; stroke-dasharray: 18 12 }
-.notice { fill: #7c7fa6; font-size: 32px; font-weight: 800; letter-spacing: 2px; text-anchor: middle }
+.notice {
+  fill: #7c7fa6;
+  font-size: 32px;
+  font-weight: 800;
+  letter-spacing: 2px;
+  text-anchor: middle;
+}
 .beacon { fill: #7df0a2 }
 
 .seat { fill: #3f8f9b }
