@@ -1,6 +1,8 @@
 import math { pi }
+import ./events { Event }
 import ./runway { at_row, pedaling, ridden }
 import ./town { center_of }
+import ./yard { aimed_at, events_of, facing_house, house_front, tight, yard }
 
 fn holds(ride: Ride) -> (Int, Int, Int) {
   (ride.latches.frame.hold(), ride.latches.stem.hold(), ride.latches.seat.hold())
@@ -72,4 +74,49 @@ test "a bicycle that comes undone in an alley stays hinged until there's room to
     else panic("there's no room to start")
   expect ridden(start, pedaling, 60).stance() == :hinged
   expect ridden(start, pedaling, 240).motion.bike.is_folded()
+}
+
+// Pedals from rest into a house and presses on, and returns what happened and the holds it left.
+fn rammed(run_up: F64, latches: Latches = tight) -> (List<Event>, (Int, Int, Int)) {
+  var ride = facing_house(run_up, latches: latches)
+  events = events_of(edit ride, pedaling, 480)
+  (events, holds(ride))
+}
+
+test "a square hit at 553 is one crash of 18" {
+  expect rammed(each(249.0, 250.0)) == ([Event.crash(18)], (91, 91, 91))
+}
+
+test "a square hit at top speed is one crash of 25" {
+  expect rammed(each(595.0, 598.0, 601.0)) == ([Event.crash(25)], (88, 88, 88))
+}
+
+test "a square hit at top speed opens a frame that a burst has shut" {
+  loose = Latches { ..tight, frame: shut_with(20) }
+  expect rammed(each(595.0, 598.0, 601.0), latches: loose)
+    == ([Event.crash(25), :opened("Frame")], (0, 88, 88))
+}
+
+test "a square hit at 408 is a crash of 11, and one at 496 is a crash of 15" {
+  expect rammed(137.0) == ([Event.crash(11)], (95, 95, 95))
+  expect rammed(202.0) == ([Event.crash(15)], (93, 93, 93))
+}
+
+// The first hits at 346. The others hit at 398, and one more tick of pedaling would make that 403.
+test "a square hit slower than 400 is no crash" {
+  expect rammed(each(100.0, 129.5, 131.0, 132.5)) == (List<Event>(), (100, 100, 100))
+}
+
+test "luggage that slides square into the train's side crashes, and its fold is no longer ideal" {
+  var ride = at_row(7, 80.0, (9, 9, 9), off_center: 240.0, behind: F64(each(43..53)))
+  while ride.motion.bike.hinge.y > 20.0 { ride.step(pedaling) }
+  expect ride.motion.bike.is_folded() and 550.0 < ride.motion.speed < 560.0
+  expect ride.slide is not none
+  expect events_of(edit ride, pedaling, 240) == [Event.crash(18)] and ride.slide is none
+}
+
+test "a wall that's met at a shallow slant turns the bicycle along it, with no crash and no wear" {
+  var ride = aimed_at(yard(:house), house_front, 600.0, tight, slant: pi / 2.0 - 0.4)
+  expect events_of(edit ride, pedaling, 240).is_empty() and holds(ride) == (100, 100, 100)
+  expect ride.motion.course.abs() < 0.15 and ride.motion.speed > 650.0
 }

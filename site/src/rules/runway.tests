@@ -31,7 +31,7 @@ const runway = """
 
 pub const pedaling = Controls { pedal: true }
 
-pub fn at_row(row: Int, door_width: F64, holds: (Hold, Hold, Hold), off_center: F64 = 0.0) -> Ride {
+pub fn at_row(row: Int, door_width: F64, holds: (Hold, Hold, Hold), off_center: F64 = 0.0, behind: F64 = 0.0) -> Ride {
   latches = Latches {
     frame: shut_with(holds.0),
     stem: shut_with(holds.1),
@@ -40,7 +40,7 @@ pub fn at_row(row: Int, door_width: F64, holds: (Hold, Hold, Hold), off_center: 
 
   Ride.start(
     Frozen.of(Town(runway, door_width)),
-    center_of(3, row) + point(off_center, 0.0),
+    center_of(3, row) + point(off_center, behind),
     -pi / 2.0,
     latches,
     10,

@@ -1,0 +1,45 @@
+// Helpers for tests that ride into things, across a paved yard that has no bumps of its own.
+import math { pi }
+import ./events { Event, events_between }
+import ./handling { Controls, Latches }
+import ./ride { Ride }
+import ./tiles { Tile }
+import ./town { Town }
+import ./vector { Vector, direction, point }
+
+pub const tight = Latches { frame: :shut(100, 0), stem: :shut(100, 0), seat: :shut(100, 0) }
+
+// How far the front of a straight bicycle's tire is from its hinge.
+const nose = 138.0
+
+// Starts with the front tire `run_up` short of a target. A slant of 0 is straight up the map.
+pub fn aimed_at(town: Town, target: Vector, run_up: F64, latches: Latches, slant: F64 = 0.0) -> Ride {
+  course = slant - pi / 2.0
+  Ride.start(Frozen.of(town), target - direction(course) * (nose + run_up), course, latches, 10)
+    else panic("there's no room to start")
+}
+
+// A yard with a row of one tile across its top.
+pub fn yard(tile: Tile) -> Town {
+  rows = ["D" + "=".repeat(26), "{Char(tile.symbol)}".repeat(27)]
+  Town((rows + List.filled(12, ",".repeat(27))).join("\n"), 80.0)
+}
+
+// The houses' eaves stick out 11 past their row.
+pub const house_front = point(1620.0, 251.0)
+
+pub fn facing_house(run_up: F64, latches: Latches = tight) -> Ride {
+  aimed_at(yard(:house), house_front, run_up, latches)
+}
+
+// Rides on, and returns all that happened on the way.
+pub fn events_of(edit ride: Ride, controls: Controls, ticks: Int) -> List<Event> {
+  var events = List<Event>()
+  for _ in 0..ticks {
+    before = copy ride
+    ride.step(controls)
+    events.extend(events_between(before, ride))
+  }
+
+  events
+}
