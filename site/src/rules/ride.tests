@@ -1,7 +1,9 @@
 import math { pi }
 import ./events { Event }
 import ./runway { at_row, pedaling, ridden }
+import ./tiles { Tile }
 import ./town { center_of }
+import ./vector { direction, point }
 import ./yard { aimed_at, events_of, facing_house, house_front, tight, yard }
 
 fn holds(ride: Ride) -> (Int, Int, Int) {
@@ -119,4 +121,146 @@ test "a wall that's met at a shallow slant turns the bicycle along it, with no c
   var ride = aimed_at(yard(:house), house_front, 600.0, tight, slant: pi / 2.0 - 0.4)
   expect events_of(edit ride, pedaling, 240).is_empty() and holds(ride) == (100, 100, 100)
   expect ride.motion.course.abs() < 0.15 and ride.motion.speed > 650.0
+}
+
+// The faces are worked out by hand from the sizes in town.stet. A short thing stands alone, so that
+// a bicycle that slides off it has nothing else to hit.
+table Target | tile: Tile | length: Int | face: F64 {
+  house      | :house     | 27          | 1331.0
+  hedge      | :hedge     | 27          | 1331.0
+  water      | :water     | 27          | 1331.0
+  train      | :pavement  | 27          | 0.0
+  car        | :car       | 3           | 1316.0
+  stall      | :stall     | 1           | 1326.0
+  bench      | :bench     | 1           | 1290.0
+  tree       | :tree      | 1           | 1318.0
+  bollard    | :bollard   | 1           | 1276.0
+}
+
+// The fastest is that of a burst.
+type Speed = Int where 200 <= it <= 960
+
+fn latches_with(frame: Bool, stem: Bool, seat: Bool) -> Latches {
+  Latches {
+    frame: if frame { :open } else { tight.frame },
+    stem: if stem { :open } else { tight.stem },
+    seat: if seat { :open } else { tight.seat },
+  }
+}
+
+// Lets a bicycle fall into the shape that its latches give it, and lines its foremost point up with
+// the middle of the target.
+fn lined_up(target: Target, latches: Latches, slant: F64 = 0.0) -> Ride {
+  face = point(house_front.x, target.face)
+  var ride = ridden(
+    aimed_at(yard(target.tile, length: target.length), face, 20.0, latches, slant: slant),
+    Controls {},
+    90,
+  )
+  part = ride.motion.bike.parts().min_by(part => part.capsule.bounds().top) else panic("no parts")
+  (from, to) = (part.capsule.from, part.capsule.to)
+  aside = face.x - (if from.y < to.y { from.x } else { to.x })
+  moved(ride, point(aside, face.y + 10.0 - part.capsule.bounds().top))
+}
+
+fn moved(ride: Ride, by: Vector) -> Ride {
+  bike = Bike { ..ride.motion.bike, hinge: ride.motion.bike.hinge + by }
+  Ride { ..ride, motion: Motion { ..ride.motion, bike } }
+}
+
+fn launched(ride: Ride, speed: F64, back: F64) -> Ride {
+  rolling = Ride { ..ride, motion: Motion { ..ride.motion, speed } }
+  moved(rolling, direction(ride.motion.course) * -back)
+}
+
+// Rides until something is in the way, and presses on for a second. Returns the speed that the
+// bicycle had until then, and the jolt of each crash from then on.
+fn hit(start: Ride, controls: Controls) -> (F64, List<Jolt>) {
+  var ride = copy start
+  loop {
+    stance = ride.stance_when(ride.legs.after(controls.burst).is_bursting())
+    if not ride.motion.next(controls, ride.latches, stance, :pavement).bike
+        .is_clear_of(ride.town.solids) {
+      break
+    }
+
+    if ride.outcome() != :riding { panic("nothing was hit") }
+    ride.step(controls)
+  }
+
+  speed = ride.motion.speed
+  var jolts = List<Jolt>()
+  for _ in 0..120 {
+    ride.step(controls)
+    if ride.has_crashed { jolts.push(ride.jolt) }
+  }
+
+  (speed, jolts)
+}
+
+// The jolt rises evenly from 11 at 408 to 25 at 700. Two that are this near the line are within 1
+// of each other at the same speed, and the faster is never softer by more than that.
+fn is_right_for_square_hit(speed: F64, jolts: [Jolt]) -> Bool {
+  if speed < 400.0 { return jolts.is_empty() }
+  jolts is [jolt] and F64(jolt).is_near(11.0 + (speed - 408.0) * 14.0 / 292.0, 0.6)
+}
+
+test "any square hit on anything solid has the one jolt that its speed gives" (
+  target: Target,
+  open: (Bool, Bool, Bool),
+  speed: Speed,
+  back: u8,
+  pedal: Bool,
+) {
+  start =
+    launched(lined_up(target, latches_with(open.0, open.1, open.2)), F64(speed), F64(back) / 10.0)
+  (hit_at, jolts) = hit(start, Controls { pedal })
+  expect is_right_for_square_hit(hit_at, jolts)
+}
+
+test "a square hit jolts the same while the bicycle is folding up or being pulled straight" (
+  open: (Bool, Bool, Bool),
+  speed: Speed,
+  back: u8,
+  burst: Bool,
+) {
+  latches = latches_with(open.0, open.1, open.2)
+  shaped = if burst { lined_up(:house, latches) } else { facing_house(10.0, latches: latches) }
+  (hit_at, jolts) = hit(launched(shaped, F64(speed), F64(back)), Controls { pedal: true, burst })
+  expect is_right_for_square_hit(hit_at, jolts)
+}
+
+// Tries starts that are spread over one tick's travel, so that each meets the wall at another
+// moment.
+fn is_free_of_luck(ride: Ride, speed: F64) -> Bool {
+  hits = List.filled_by(8, i => hit(launched(ride, speed, F64(i) * speed / 960.0), pedaling).1)
+  (softest, hardest) =
+    (hits.map(jolts => jolts.sum()).min() else 0, hits.map(jolts => jolts.sum()).max() else 0)
+  hits.all(jolts => jolts.size <= 1) and hardest - softest <= 1
+}
+
+test "a hit at a slant jolts the same wherever the ride began" {
+  latches = each(tight, latches_with(true, false, false), latches_with(true, true, true))
+  slant = each(-0.4, -0.2, 0.15, 0.2, 0.4, 0.8, 1.2)
+  expect is_free_of_luck(lined_up(:house, latches, slant: slant), 700.0)
+}
+
+test "a hit off the middle of a post jolts the same wherever the ride began" {
+  latches = each(tight, latches_with(true, true, true))
+  aside = point(each(2.0, 4.0, 7.0), 0.0)
+  expect is_free_of_luck(moved(lined_up(each(Target.bollard, :tree), latches), aside), 700.0)
+}
+
+test "handlebars that jam in the door jolt as a square hit does" {
+  start = moved(at_row(2, each(60.0, 70.0, 80.0), (100, 100, 100)), point(0.0, -100.0))
+  expect hit(launched(start, 700.0, F64(each(0..6))), pedaling).1 == [25]
+}
+
+test "a bicycle that scrapes along an alley still crashes at its end" {
+  alley = "===D===\n#######\n" + "###,###\n".repeat(6)
+  start = Ride.start(Frozen.of(Town(alley, 80.0)), center_of(3, 6), -pi / 2.0, tight, 10)
+    else panic("there's no room to start")
+  var ride = launched(start, 700.0, F64(each(0..6)))
+  controls = Controls { pedal: true, steer: each(-1.0, 0.3, 1.0) }
+  expect events_of(edit ride, controls, 120) == [Event.crash(25)]
 }

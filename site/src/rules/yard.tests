@@ -19,14 +19,16 @@ pub fn aimed_at(town: Town, target: Vector, run_up: F64, latches: Latches, slant
     else panic("there's no room to start")
 }
 
-// A yard with a row of one tile across its top.
-pub fn yard(tile: Tile) -> Town {
-  rows = ["D" + "=".repeat(26), "{Char(tile.symbol)}".repeat(27)]
-  Town((rows + List.filled(12, ",".repeat(27))).join("\n"), 80.0)
+// A yard with a run of one tile across the middle of row 10, which goes from 1200 to 1320.
+pub fn yard(tile: Tile, length: Int = 27) -> Town {
+  side = ",".repeat((27 - length) / 2)
+  paving = ("\n" + ",".repeat(27)).repeat(9)
+  run = "{Char(tile.symbol)}".repeat(length)
+  Town("D{"=".repeat(26)}{paving}\n{side}{run}{side}{paving}", 80.0)
 }
 
 // The houses' eaves stick out 11 past their row.
-pub const house_front = point(1620.0, 251.0)
+pub const house_front = point(1620.0, 1331.0)
 
 pub fn facing_house(run_up: F64, latches: Latches = tight) -> Ride {
   aimed_at(yard(:house), house_front, run_up, latches)
