@@ -19,7 +19,9 @@ pub fn Pilot.controls(edit self, ride: Ride) -> Controls {
   is_hinged = ride.stance() == :hinged
   target = @route.ahead(@leg, here, if is_hinged { 180.0 } else { 330.0 })
   bend_ahead = turn_between(course, (@route.ahead(@leg, here, 330.0) - here).angle()).abs()
-  is_too_fast = bend_ahead > 0.3 and speed > 400.0
+
+  // A straight bicycle in an alley needs its speed, for the wall to jolt its frame open.
+  is_too_fast = bend_ahead > 0.3 and speed > 400.0 and advice_for(ride) != :wedged
   steer = turn_between(course, (target - here).angle()) * (if speed < 250.0 { 8.0 } else { 3.0 })
   is_clear_ahead = steer.abs() < 0.2 and (@route.points[@leg + 1] - here).length() > 1500.0
   is_stranded = advice_for(ride) == :luggage and not ride.town.is_alley(here)
