@@ -2,7 +2,7 @@
 import ./bike { Bike, reach, widest_swing }
 import ./geometry { Contact, Solid, around }
 import ./handling { Motion, Stance }
-import ./vector { approach }
+import ./vector { Vector, approach, direction }
 
 // No tick moves the hinge further than this, so it can't jump a wall.
 pub const longest_move = 16.0
@@ -10,12 +10,23 @@ pub const longest_move = 16.0
 const most_nudges = 14
 const shoving_speed = 180.0
 
+// An impact of this much is a crash. A hit always leaves a shove, so that takes a speed of 400.
+pub const crash_speed = 220.0
+
+// A hit within this many radians of head on is square.
+const widest_square_hit = 0.1
+
+// A bicycle is wedged if this much of its move was blocked, and nearly all of another would be.
+const checked_share = 0.25
+const stuck_share = 0.95
+
 // How hard it is to turn the whole bicycle, and each loose half, compared with shifting it.
 const whole_inertia = 4000.0
 const front_inertia = 2500.0
 const rear_inertia = 500.0
 
-// `impact` is the speed that was lost to a wall.
+// `impact` is the speed that a whole tick against the wall takes, however late in this tick the
+// wall was met. It's 0 if the bicycle is too slow to crash.
 pub data Landing { motion: Motion, impact: F64 }
 
 // Walls fold nothing, though they can swing a frame that's already hinged.
@@ -41,9 +52,83 @@ pub fn land(from: Motion, wanted: Motion, stance: Stance, solids: [Solid]) -> La
     bike.rear_angle - wanted.bike.rear_angle
   }
 
-  speed = speed_left(wanted.speed, share_blocked(from.bike, wanted.bike, bike))
+  // The hit is made at the speed that the tick began with. But one that's just too slow has to be
+  // found too, or pedaling would make a crash of it in the next tick.
+  could_crash = bike != wanted.bike and max(from.speed, wanted.speed) >= shoving_speed + crash_speed
+  firmness = if could_crash {
+    firmness_of_hit(from.bike, wanted, bike, is_hinged, solids)
+  } else {
+    0.0
+  }
+
+  impact = from.speed - speed_left(from.speed, firmness)
+
+  // A crash or a square hit is over at once, so that none of it is left to count in the next tick.
+  speed = if impact >= crash_speed or firmness == 1.0 {
+    shoving_speed
+  } else {
+    speed_left(wanted.speed, share_blocked(from.bike, wanted.bike, bike))
+  }
+
   motion = Motion { ..wanted, bike, course: wanted.course + turned, speed }
-  Landing { motion, impact: (wanted.speed - speed).abs() }
+  Landing { motion, impact }
+}
+
+// How much of a whole move would be blocked from the moment of the hit, from 0 to 1. The share that
+// this tick lost won't do, since that depends on how much of the tick was left.
+fn firmness_of_hit(
+  from: Bike,
+  wanted: Motion,
+  reached: Bike,
+  is_hinged: Bool,
+  solids: [Solid],
+) -> F64 {
+  move = wanted.bike.hinge - from.hinge
+  nearby = within_a_move(from, solids)
+  touching = first_touch(wanted.bike, move, nearby)
+
+  // A bicycle that's already scraping one wall meets another later in the move.
+  if [touching, wanted.bike].any(bike => is_hit_square(bike, wanted.course, is_hinged, nearby)) {
+    return 1.0
+  }
+
+  // Two slanting touches can stop it as one square one does, as when the handlebars jam in a door.
+  is_wedged = share_blocked(from, wanted.bike, reached) >= checked_share
+    and share_blocked_ahead(reached, reached, move, is_hinged, nearby) >= stuck_share
+  if is_wedged { return 1.0 }
+
+  share_blocked_ahead(Bike { ..from, hinge: touching.hinge }, touching, move, is_hinged, nearby)
+}
+
+// Backs a bicycle up along the move that it has made, until it only just overlaps a solid.
+fn first_touch(moved: Bike, move: Vector, solids: [Solid]) -> Bike {
+  var bike = moved, step = move
+  for _ in 0..10 {
+    step = step / 2.0
+    earlier = Bike { ..bike, hinge: bike.hinge - step }
+    if not earlier.is_clear_of(solids) { bike = earlier }
+  }
+
+  bike
+}
+
+// The rear half of a hinged frame only trails, and swings clear of whatever it meets.
+fn is_hit_square(bike: Bike, course: F64, is_hinged: Bool, solids: [Solid]) -> Bool {
+  (contact, is_front) = deepest_contact(bike, solids) else return false
+  (is_front or not is_hinged)
+    and -contact.normal.along(direction(course)) >= widest_square_hit.cos()
+}
+
+// Tries a move that ends in the given shape, without making it.
+fn share_blocked_ahead(
+  from: Bike,
+  shape: Bike,
+  move: Vector,
+  is_hinged: Bool,
+  solids: [Solid],
+) -> F64 {
+  wanted = Bike { ..shape, hinge: from.hinge + move }
+  share_blocked(from, wanted, find_room(from, wanted, is_hinged, solids))
 }
 
 // How much of the wanted distance wasn't covered, from 0 to 1.
@@ -65,8 +150,7 @@ fn find_room(from: Bike, wanted: Bike, is_hinged: Bool, solids: [Solid]) -> Bike
   claim result.is_clear_of(solids) or identical(result, from)
   claim is_folded_like(result, from, is_hinged) or is_folded_like(result, wanted, is_hinged)
 
-  vicinity = around(from.hinge, reach + longest_move)
-  nearby = solids.filter(solid => solid.bounds().meets(vicinity))
+  nearby = within_a_move(from, solids)
   for attempt in [
     wanted,
     Bike { ..from, hinge: wanted.hinge },
@@ -79,6 +163,11 @@ fn find_room(from: Bike, wanted: Bike, is_hinged: Bool, solids: [Solid]) -> Bike
   }
 
   from
+}
+
+fn within_a_move(bike: Bike, solids: [Solid]) -> List<Solid> {
+  vicinity = around(bike.hinge, reach + longest_move)
+  solids.filter(solid => solid.bounds().meets(vicinity))
 }
 
 fn nudged_out(start: Bike, is_hinged: Bool, solids: [Solid]) -> Bike {

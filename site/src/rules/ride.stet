@@ -2,7 +2,7 @@
 // type's hold however the page drives it.
 import ./bike { Bike }
 import ./carriage { is_aboard }
-import ./collision
+import ./collision { crash_speed }
 import ./handling { Controls, Latches, Motion, Stance }
 import ./latch { Jolt, hardest_jolt, is_fair, shut_with, ticks_per_second }
 import ./legs { Legs }
@@ -16,9 +16,6 @@ pub const relatched_hold = 20
 pub const longest_ideal_slide: Int = 2 * ticks_per_second
 
 const jolt_per_speed = 0.04
-
-// Losing this much speed at once is a crash.
-const crash_speed = 220.0
 const crash_roughness = 1.2
 
 pub type Outcome = riding | boarded | missed

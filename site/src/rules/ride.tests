@@ -148,19 +148,15 @@ fn latches_with(frame: Bool, stem: Bool, seat: Bool) -> Latches {
   }
 }
 
-// Lets a bicycle fall into the shape that its latches give it, and lines its foremost point up with
-// the middle of the target.
+// Lets a bicycle fall into the shape that its latches give it, and puts its foremost point just
+// short of the middle of the target.
 fn lined_up(target: Target, latches: Latches, slant: F64 = 0.0) -> Ride {
-  face = point(house_front.x, target.face)
-  var ride = ridden(
-    aimed_at(yard(target.tile, length: target.length), face, 20.0, latches, slant: slant),
-    Controls {},
-    90,
-  )
+  (town, open_ground) = (yard(target.tile, length: target.length), house_front + point(0.0, 300.0))
+  ride = ridden(aimed_at(town, open_ground, 0.0, latches, slant: slant), Controls {}, 90)
   part = ride.motion.bike.parts().min_by(part => part.capsule.bounds().top) else panic("no parts")
   (from, to) = (part.capsule.from, part.capsule.to)
-  aside = face.x - (if from.y < to.y { from.x } else { to.x })
-  moved(ride, point(aside, face.y + 10.0 - part.capsule.bounds().top))
+  aside = house_front.x - (if from.y < to.y { from.x } else { to.x })
+  moved(ride, point(aside, target.face + 10.0 - part.capsule.bounds().top))
 }
 
 fn moved(ride: Ride, by: Vector) -> Ride {
@@ -263,4 +259,19 @@ test "a bicycle that scrapes along an alley still crashes at its end" {
   var ride = launched(start, 700.0, F64(each(0..6)))
   controls = Controls { pedal: true, steer: each(-1.0, 0.3, 1.0) }
   expect events_of(edit ride, controls, 120) == [Event.crash(25)]
+}
+
+// The angle is to the wall, in hundredths of a radian.
+type Glance = Int where 5 <= it <= 50
+
+test "glancing off a wall and scraping along it is no crash, in any shape and at any speed" (
+  open: (Bool, Bool, Bool),
+  glance: Glance,
+  is_leftward: Bool,
+  speed: Speed,
+  back: u8,
+) {
+  slant = (pi / 2.0 - F64(glance) / 100.0) * (if is_leftward { -1.0 } else { 1.0 })
+  start = lined_up(:house, latches_with(open.0, open.1, open.2), slant: slant)
+  expect hit(launched(start, F64(speed), F64(back) / 10.0), pedaling).1.is_empty()
 }

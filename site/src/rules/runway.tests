@@ -31,7 +31,13 @@ const runway = """
 
 pub const pedaling = Controls { pedal: true }
 
-pub fn at_row(row: Int, door_width: F64, holds: (Hold, Hold, Hold), off_center: F64 = 0.0, behind: F64 = 0.0) -> Ride {
+pub fn at_row(
+  row: Int,
+  door_width: F64,
+  holds: (Hold, Hold, Hold),
+  off_center: F64 = 0.0,
+  behind: F64 = 0.0,
+) -> Ride {
   latches = Latches {
     frame: shut_with(holds.0),
     stem: shut_with(holds.1),

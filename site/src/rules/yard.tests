@@ -13,7 +13,13 @@ pub const tight = Latches { frame: :shut(100, 0), stem: :shut(100, 0), seat: :sh
 const nose = 138.0
 
 // Starts with the front tire `run_up` short of a target. A slant of 0 is straight up the map.
-pub fn aimed_at(town: Town, target: Vector, run_up: F64, latches: Latches, slant: F64 = 0.0) -> Ride {
+pub fn aimed_at(
+  town: Town,
+  target: Vector,
+  run_up: F64,
+  latches: Latches,
+  slant: F64 = 0.0,
+) -> Ride {
   course = slant - pi / 2.0
   Ride.start(Frozen.of(town), target - direction(course) * (nose + run_up), course, latches, 10)
     else panic("there's no room to start")
