@@ -12,6 +12,7 @@ const shoving_speed = 180.0
 
 // An impact of this much is a crash. A hit always leaves a shove, so that takes a speed of 400.
 pub const crash_speed = 220.0
+const slowest_crash = shoving_speed + crash_speed
 
 // A hit within this many radians of head on is square.
 const widest_square_hit = 0.1
@@ -41,6 +42,7 @@ pub fn land(from: Motion, wanted: Motion, stance: Stance, solids: [Solid]) -> La
   claim if from.bike.is_clear_of(solids) { result.motion.bike.is_clear_of(solids) }
   claim is_folded_like(result.motion.bike, from.bike, stance == :hinged)
     or is_folded_like(result.motion.bike, wanted.bike, stance == :hinged)
+  claim if result.impact >= crash_speed { from.speed >= 400.0 and result.motion.speed <= 180.0 }
 
   is_hinged = stance == :hinged
   bike = find_room(from.bike, wanted.bike, is_hinged, solids)
@@ -54,14 +56,18 @@ pub fn land(from: Motion, wanted: Motion, stance: Stance, solids: [Solid]) -> La
 
   // The hit is made at the speed that the tick began with. But one that's just too slow has to be
   // found too, or pedaling would make a crash of it in the next tick.
-  could_crash = bike != wanted.bike and max(from.speed, wanted.speed) >= shoving_speed + crash_speed
+  could_crash = bike != wanted.bike and max(from.speed, wanted.speed) >= slowest_crash
   firmness = if could_crash {
     firmness_of_hit(from.bike, wanted, bike, is_hinged, solids)
   } else {
     0.0
   }
 
-  impact = from.speed - speed_left(from.speed, firmness)
+  impact = if from.speed >= slowest_crash {
+    from.speed - speed_left(from.speed, firmness)
+  } else {
+    0.0
+  }
 
   // A crash or a square hit is over at once, so that none of it is left to count in the next tick.
   speed = if impact >= crash_speed or firmness == 1.0 {

@@ -104,6 +104,14 @@ pub fn Ride.step(edit self, controls: Controls) {
   claim if old @latches.stem.is_open() { @latches.stem.is_open() }
   claim if old @latches.seat.is_open() { @latches.seat.is_open() }
 
+  // A slow bump is no crash. A crash leaves too little speed for another, and spoils the fold.
+  claim if was_riding and @has_crashed {
+    old @motion.speed >= 400.0 and @motion.speed <= 180.0 and @slide is none
+  }
+
+  // A spoiled fold stays spoiled for as long as every latch is open.
+  claim if old @slide is none and old @latches.are_all_open() { @slide is none }
+
   if @outcome() != :riding { return }
 
   legs = @legs.after(controls.burst)
@@ -132,6 +140,7 @@ pub fn Ride.step(edit self, controls: Controls) {
 fn Ride.move(self, controls: Controls, is_bursting: Bool) -> collision.Landing {
   claim result.motion.bike.is_clear_of(@town.solids)
   claim @latches.hold_up(result.motion.bike)
+  claim if result.impact >= crash_speed { @motion.speed >= 400.0 and result.motion.speed <= 180.0 }
 
   stance = @stance_when(is_bursting)
   wanted = @motion.next(controls, @latches, stance, @town.ground_at(@motion.bike.hinge))
