@@ -28,6 +28,9 @@ A touch screen gets buttons. Follow the pink dots, and begin to steer a little b
 Curbs, cobbles, crashes and the platform's yellow strip all jolt the bicycle, and harder the faster
 it's going. The gauges show each latch's hold, with a needle for the jolt that's coming.
 
+A crash takes a speed of 400, where a straight bicycle's top speed is 700, so a slow bump doesn't
+jolt. Nor does scraping along a wall, glancing off one or pressing on against one.
+
 | When this is open | |
 |-|-|
 | The frame | The bicycle is slower, crabs sideways and turns on a coin |
@@ -47,6 +50,14 @@ proved for every tick of a ride. A latch rattles once its hold is below the hard
 and opens exactly when a jolt is greater than its hold and it has rattled for half a second. Any
 other jolt wears its hold down by half of that jolt, though never below 1. How hard each curb or
 crash jolts, and that a rattle is seen and sounded, are only tested.
+
+**A square hit on anything solid is one crash, and its speed decides the jolt.** That's 11 at 408,
+18 at 553 and 25 at 700, whatever shape the bicycle is in and wherever the ride began. A hit counts
+as square within 0.1 radians, and so does jamming between two things, such as the door's jambs.
+Further off square the jolt is softer, and soon there's none. A hit's speed is the one that its tick
+began with. It's proved that nothing slower than 400 is a crash, that a crash leaves a speed of 180
+at most, and that it spoils an ideal fold for as long as every latch stays open. That a fast hit
+does crash, how hard it jolts, and that a scrape doesn't, are only tested.
 
 **Each latch is always open or shut.** Its type has no other case. It's proved that nothing is
 folded while its latch is shut, that the stem and the seat never shut again, and that the frame does

@@ -149,3 +149,12 @@ test "random clicks and keys break nothing" {
   tab.set_frame_rate(4)
   expect tab.run_random_steps(40) succeeds
 }
+
+// Straight on from Monday's start is a house, which the hinged bicycle hits at 500 after 6.8
+// seconds.
+test "a crash is called out once, with its jolt" {
+  tab = ready_for("Ride Monday")
+  tab.key_down("up")
+  wait(7300ms)
+  expect tab.texts(css(".callout.bang")) == ["Bonk! 15"]
+}
