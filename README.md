@@ -54,10 +54,11 @@ crash jolts, and that a rattle is seen and sounded, are only tested.
 **A square hit on anything solid is one crash, and its speed decides the jolt.** That's 11 at 408,
 18 at 553 and 25 at 700, whatever shape the bicycle is in and wherever the ride began. A hit counts
 as square within 0.1 radians, and so does jamming between two things, such as the door's jambs.
-Further off square the jolt is softer, and soon there's none. A hit's speed is the one that its tick
-began with. It's proved that nothing slower than 400 is a crash, that a crash leaves a speed of 180
-at most, and that it spoils an ideal fold for as long as every latch stays open. That a fast hit
-does crash, how hard it jolts, and that a scrape doesn't, are only tested.
+Further off square the jolt is softer, and soon there's none. The trailing half of a hinged frame
+swings aside, so a hit on that doesn't count as square. A hit's speed is the one that its tick began
+with. It's proved that nothing slower than 400 is a crash, that a crash leaves a speed of 180 at
+most, and that it spoils an ideal fold for as long as every latch stays open. That a fast hit does
+crash, how hard it jolts, and that a scrape doesn't, are only tested.
 
 **Each latch is always open or shut.** Its type has no other case. It's proved that nothing is
 folded while its latch is shut, that the stem and the seat never shut again, and that the frame does
