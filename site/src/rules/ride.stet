@@ -6,6 +6,7 @@ import ./collision { crash_speed }
 import ./handling { Controls, Latches, Motion, Stance }
 import ./latch { Jolt, hardest_jolt, is_fair, shut_with, ticks_per_second }
 import ./legs { Legs }
+import ./tiles { Ground, is_bump }
 import ./town { Town }
 import ./vector { Vector }
 
@@ -81,8 +82,27 @@ pub fn Ride.is_ideal(self) -> Bool {
 }
 
 pub fn jolt_of(speed: F64, roughness: F64) -> Jolt {
+  claim if roughness == 0.0 { result == 0 }
+
+  // A curb's jolt is a 25th of the speed, whichever way that is, and other bumps are in proportion.
+  claim if 0.0 <= roughness <= 2.0 and speed.abs() <= 1000.0 {
+    (F64(result) - min(speed.abs() * roughness / 25.0, 40.0)).abs() <= 0.501
+  }
+
   (speed.abs() * roughness * jolt_per_speed).round().to_int_clamped(0, hardest_jolt)
 }
+
+// Only a crawl gets over a bump unfelt, forward or backward.
+pub proof fn bumps_are_felt(speed: F64, from: Ground, to: Ground) {
+  require is_bump(from, to), 50.0 <= speed.abs() <= 1000.0
+
+  claim jolt_of(speed, tiles.roughness(from, to)) > 0
+
+  prove 0.3 <= tiles.roughness(from, to) <= 1.4
+}
+
+// The ground under the front wheel.
+spec fn Ride.ground(self) -> Ground { @town.ground_at(@motion.bike.front_axle()) }
 
 pub fn Ride.step(edit self, controls: Controls) {
   spec was_riding = (old self).outcome() == :riding
@@ -98,6 +118,15 @@ pub fn Ride.step(edit self, controls: Controls) {
 
   claim if was_riding { @latches.stem == (old @latches.stem).after(@jolt) }
   claim if was_riding { @latches.seat == (old @latches.seat).after(@jolt) }
+
+  // Nothing jolts but a crash, a curb, a cobble or the yellow strip.
+  spec left = (old self).ground()
+  claim if was_riding and @jolt > 0 { @has_crashed or is_bump(left, @ground()) }
+
+  // Rolling onto one of those gives its whole jolt, forward or backward.
+  claim if was_riding and left != @ground() and not @has_crashed and @motion.bike.tuck() == 0.0 {
+    @jolt == jolt_of(@motion.speed, tiles.roughness(left, @ground()))
+  }
 
   // Only the frame's latch ever shuts again, and only in a burst.
   claim if old @latches.frame.is_open() { @latches.frame.is_open() or @legs.is_bursting() }

@@ -38,4 +38,24 @@ pub table roughness(from: Ground, to: Ground) -> F64 {
   _      | _        => 0.0
 }
 
+// A curb is wherever a road meets other ground.
+pub spec fn is_curb(from: Ground, to: Ground) -> Bool { (from == :road) != (to == :road) }
+
+pub spec fn is_bump(from: Ground, to: Ground) -> Bool {
+  is_curb(from, to) or to == :cobbles or (to == :strip and from != :strip)
+}
+
+// Curbs, cobbles and the yellow strip are rough, and nothing else is.
+claim every from: Ground {
+  every to: Ground {
+    if is_bump(from, to) { roughness(from, to) >= 0.3 } else { roughness(from, to) == 0.0 }
+  }
+}
+
+claim every from: Ground {
+  every to: Ground {
+    if is_curb(from, to) { roughness(from, to) == 1.0 }
+  }
+}
+
 claim every tile: Tile { Tile.from_symbol(tile.symbol) == tile }

@@ -96,6 +96,11 @@ pub fn Town.is_alley(self, place: Vector) -> Bool {
 
 // How hard a wheel is hit by rolling a short way, where a curb is 1.
 pub fn Town.roughness(self, from: Vector, to: Vector) -> F64 {
+  spec before = @ground_at(from)
+  spec after = @ground_at(to)
+  claim if before != after { result == tiles.roughness(before, after) }
+  claim result == 0.0 or result == tiles.roughness(before, after)
+
   if cell_of(from) == cell_of(to) { return 0.0 }
   tiles.roughness(@ground_at(from), @ground_at(to))
 }
