@@ -6,10 +6,10 @@ import ./vector { direction, point }
 
 pub data Bump { name: Str, jolt: Jolt }
 
-// The first bump straight ahead, and the jolt that it would give at this speed. With none in
-// sight, it's a curb, which is the usual kind.
+// The first bump in the way that the bicycle is rolling, and the jolt that it would give at this
+// speed. With none in sight, it's a curb, which is the usual kind.
 pub fn next_bump(ride: Ride) -> Bump {
-  stride = direction(ride.motion.course) * 30.0
+  stride = direction(ride.motion.course) * (if ride.motion.speed < 0.0 { -30.0 } else { 30.0 })
   var here = ride.motion.bike.front_axle()
   for _ in 0..30 {
     roughness = ride.town.roughness(here, here + stride)

@@ -1,3 +1,4 @@
+import ./crossing { past_the_line }
 import ./days { Day }
 import ./handling { Controls }
 import ./pilot { Pilot }
@@ -14,6 +15,15 @@ test "the jolt that's foretold is the one that comes" {
   }
 
   expect foretold == [("Curb", 28), ("Curb", 28), ("Strip", 39)]
+}
+
+test "a bicycle that's backing up is told of the bump behind it" {
+  (top, bottom, name, jolt) =
+    each(("=", "!", "Strip", 11), (":", ".", "Curb", 8), (",", ":", "Cobble", 2))
+  var ride = ridden(past_the_line(top, bottom), Controls { brake: true }, 30)
+  expect next_bump(ride) == Bump { name, jolt }
+  while ride.jolt == 0 and ride.outcome() == :riding { ride.step(Controls { brake: true }) }
+  expect ride.jolt == jolt
 }
 
 test "Monday's advice follows the ride" {
