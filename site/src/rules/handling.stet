@@ -39,6 +39,8 @@ const rear_crab = 0.9
 pub fn Latches.open_count(self) -> Int { [@frame, @stem, @seat].count(latch => latch.is_open()) }
 
 pub fn Latches.are_all_open(self) -> Bool {
+  claim result == (@frame is :open and @stem is :open and @seat is :open)
+
   @frame.is_open() and @stem.is_open() and @seat.is_open()
 }
 

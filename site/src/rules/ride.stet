@@ -1,5 +1,6 @@
 // One ride to the station, a tick at a time. Only `Ride.step` can change one, so its claims and the
 // type's hold however the page drives it.
+import math
 import ./bike { Bike }
 import ./carriage { is_aboard }
 import ./collision { crash_speed }
@@ -36,6 +37,7 @@ pub type Ride {
   claim @motion.bike.is_clear_of(@town.solids)
   claim 0 <= @ticks_left <= 255 * ticks_per_second
   claim @latches.hold_up(@motion.bike)
+  claim @slide is none or @latches.are_all_open()
 
 // Returns none if there's no room for the bicycle at the start.
 pub fn Ride.start(
@@ -75,6 +77,11 @@ pub fn Ride.outcome(self) -> Outcome {
 
 // Whether the bicycle folded completely just as it slid aboard.
 pub fn Ride.is_ideal(self) -> Bool {
+  // Two seconds are 240 ticks. The numbers are written out, so that no constant can move them.
+  spec bike = @motion.bike
+  spec is_parcel = bike.bend.abs() == math.pi and bike.stem_fold == 1.0 and bike.seat_fold == 1.0
+  claim result == (@outcome() == :boarded and is_parcel and @slide is some(ticks) and ticks <= 240)
+
   @outcome() == :boarded
     and @motion.bike.is_folded()
     and @slide is some(ticks)
@@ -140,6 +147,15 @@ pub fn Ride.step(edit self, controls: Controls) {
 
   // A spoiled fold stays spoiled for as long as every latch is open.
   claim if old @slide is none and old @latches.are_all_open() { @slide is none }
+
+  // Otherwise the slide begins as the last latch lets go, and counts every tick until one is shut.
+  claim if was_riding and not @has_crashed and @latches.are_all_open() {
+    if old @latches.are_all_open() {
+      @slide == (old @slide).map(ticks => ticks + 1)
+    } else {
+      @slide == 0
+    }
+  }
 
   if @outcome() != :riding { return }
 

@@ -39,6 +39,23 @@ test "folding on the rumble strip is ideal, and folding at the first curb isn't"
   expect early.outcome() == :boarded and early.motion.bike.is_folded() and not early.is_ideal()
 }
 
+// Comes undone on the strip and slides aboard, the sooner for a longer run-up. Returns how many
+// ticks that took from the last latch letting go, and whether the fold was ideal.
+fn slid_aboard(run_up: Int) -> (Int, Bool) {
+  var ride = at_row(4, 80.0, (1, 1, 1), behind: F64(run_up)), ticks = 0
+  while ride.outcome() == :riding {
+    if ride.latches.open_count() == 3 { ticks += 1 }
+    ride.step(pedaling)
+  }
+
+  (ticks, ride.is_ideal())
+}
+
+test "a fold that's aboard in two seconds is ideal, and one that takes a moment longer isn't" {
+  expect slid_aboard(253) == (240, true)
+  expect slid_aboard(245) == (243, false)
+}
+
 test "a burst shuts the frame again, loosely, and leaves the stem and the seat down" {
   luggage = ridden(at_row(17, 80.0, (9, 9, 9)), pedaling, 180)
   expect luggage.stance() == :luggage
