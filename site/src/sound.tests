@@ -1,4 +1,4 @@
-import test_tabs { wait }
+import test_tabs { css, wait }
 import ./playing { Silence, ready_for }
 
 test "a curb is heard, unless the page is muted" with test_tabs, Speaker = Silence {} {
@@ -12,6 +12,15 @@ test "a curb is heard, unless the page is muted" with test_tabs, Speaker = Silen
   tab.press("m")
   wait(2s)
   expect Speaker.play.calls.size == heard
+}
+
+// The frame is worn loose after 1.9 seconds and opens after 2.7, and its rattle is pitched at 900.
+test "the frame is heard rattling before it opens" with test_tabs, Speaker = Silence {} {
+  tab = ready_for("Ride Monday")
+  tab.key_down("up")
+  wait(2600ms)
+  expect tab.count(css(".latch.frame.rattling")) == 1
+  expect Speaker.play.calls.count(call => call.args.note.from == 900.0) >= 5
 }
 
 test "a real browser plays a ride's sounds without complaint" with test_tabs {

@@ -1,5 +1,4 @@
 // Rides from one kind of ground onto another, with the jolts worked out by hand.
-import math { pi }
 import ./events { Event }
 import ./handling { Controls, Latches }
 import ./ride { Ride }

@@ -21,7 +21,7 @@ pub fn Latch.hold(self) -> Int {
   if self is :shut(hold, _) { hold } else { 0 }
 }
 
-fn Latch.rattled(self) -> Int {
+pub fn Latch.rattled(self) -> Int {
   if self is :shut(_, rattled) { rattled } else { 0 }
 }
 
@@ -32,6 +32,11 @@ pub fn Latch.is_rattling(self) -> Bool { self is :shut(hold, _) and hold < harde
 pub type State = tight | rattling | open
 
 pub fn Latch.state(self) -> State {
+  claim (result == :open) == (self is :open)
+  claim if self is :shut(hold, _) {
+    (result == :rattling) == (any jolt: Jolt { jolt > hold })
+  }
+
   if @is_open() { :open } else if @is_rattling() { :rattling } else { :tight }
 }
 

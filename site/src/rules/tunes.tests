@@ -1,5 +1,7 @@
 import ./days { Day }
 import ./handling { Controls }
+import ./latch { Hold }
+import ./runway { at_row }
 
 test "a latch is heard from when it's worn loose until it opens, and at no other time" {
   var ride = Day.monday.ride(), heard = 0
@@ -13,4 +15,25 @@ test "a latch is heard from when it's worn loose until it opens, and at no other
 
   // It's 103 ticks from the first curb to the second, and the frame ticks at every 13th.
   expect heard == 8 and ride.latches.frame.is_open()
+}
+
+// The pitches that are heard in half a second of standing still, which is the shortest warning.
+fn pitches_heard(frame: Hold, stem: Hold, seat: Hold) -> List<F64> {
+  var ride = at_row(17, 80.0, (frame, stem, seat)), pitches = List<F64>()
+  for _ in 0..60 {
+    ride.step(Controls {})
+    for note in rattles(ride) {
+      if note.volume > 0.005 and not pitches.has(note.from) { pitches.push(note.from) }
+    }
+  }
+
+  pitches
+}
+
+test "each latch rattles aloud at a pitch of its own, as soon as a jolt could open it" {
+  expect pitches_heard(40, 40, 40).is_empty()
+  expect pitches_heard(39, 40, 40) == [900.0]
+  expect pitches_heard(40, 39, 40) == [1550.0]
+  expect pitches_heard(40, 40, 39) == [2200.0]
+  expect pitches_heard(39, 39, 39).size == 3
 }
