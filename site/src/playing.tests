@@ -38,9 +38,9 @@ fn course(tab: BrowserTab) -> F64 {
   numbers_in(tab.attribute(css(".heading"), "transform"))[2].to_radians()
 }
 
-// The outline of a part, as it's drawn.
-pub fn drawn_part(tab: BrowserTab, index: Int) -> Capsule {
-  target = css(".bicycle > :nth-child({index + 1} of .part)")
+// The outline of a part, or the paint inside it, as it's drawn.
+pub fn drawn_part(tab: BrowserTab, index: Int, layer: Str = "part") -> Capsule {
+  target = css(".bicycle > :nth-child({index + 1} of .{layer})")
   ends = numbers_in(tab.attribute(target, "d"))
   width = numbers_in(tab.attribute(target, "stroke-width"))[0]
   Capsule { from: point(ends[0], ends[1]), to: point(ends[2], ends[3]), radius: width / 2.0 }

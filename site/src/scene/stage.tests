@@ -1,11 +1,21 @@
 import test_tabs { BrowserTab, css, wait }
 import ../playing { Silence, ready_for }
+import ../rules/days { Day }
+import ../rules/geometry { Bounds, around }
+import ../rules/tiles { Ground }
+import ../rules/town { center_of }
 import ../sound { Speaker }
 
 with test_tabs, Speaker = Silence {}
 
 fn outline_of(tab: BrowserTab, target: Str) -> List<F64?> {
   ["x", "y", "width", "height", "rx"].map(name => tab.attribute(css(target), name)?.to_float())
+}
+
+fn area_of(tab: BrowserTab, target: Str) -> Bounds {
+  [some(left), some(top), some(width), some(height), _] =
+    outline_of(tab, target) else panic("it isn't a rectangle")
+  Bounds { left, top, right: left + width, bottom: top + height }
 }
 
 fn curb_at(tab: BrowserTab, path: Str) -> Bool {
@@ -47,4 +57,20 @@ test "each latch's lamp shows that latch, and only a loose one throws sparks" {
   wait(5s)
   expect tab.count(css(".latch.frame.open, .latch.stem.rattling, .latch.seat.tight")) == 3
   expect tab.count(css(".rattle")) == 1 and tab.count(css(".latch.stem .rattle")) == 1
+}
+
+// A bump that wasn't drawn would jolt out of nowhere. Wednesday has every kind of ground.
+test "roads, cobbles, lawns and the yellow strip are drawn over just their own tiles" {
+  (tab, town) = (ready_for(css(".day-wednesday")), Day.wednesday.town())
+  for ground in [Ground.road, :cobbles, :grass, :strip] {
+    class = ".ground-{ground.name}"
+    plots =
+      List.filled_by(tab.count(css(class)), i => area_of(tab, "rect:nth-child({i + 1} of {class})"))
+    for row in 0..town.row_count() {
+      for column in 0..town.column_count() {
+        is_drawn = plots.any(plot => plot.meets(around(center_of(column, row), 59.0)))
+        expect is_drawn == (town.tile(column, row).ground == ground)
+      }
+    }
+  }
 }

@@ -1,0 +1,116 @@
+import test_tabs { BrowserTab, css, open_tab, wait }
+import ../playing { Silence, drawn_part, hinge, ready_for }
+import ../rules/days { Day }
+import ../rules/geometry { Solid, around }
+import ../rules/pilot { Pilot }
+import ../rules/ride { Ride }
+import ../rules/vector { point }
+import ../sound { Speaker }
+
+with test_tabs, Speaker = Silence {}
+
+// Places are drawn to a tenth of a unit.
+fn is_drawn_at(drawn: Vector, place: Vector) -> Bool { (drawn - place).length() < 0.08 }
+
+fn expect_bicycle_drawn(tab: BrowserTab, ride: Ride) {
+  parts = ride.motion.bike.parts()
+  expect tab.count(css(".part")) == parts.size
+  for i, part in parts {
+    (drawn, capsule) = (drawn_part(tab, i), part.capsule)
+    expect is_drawn_at(drawn.from, capsule.from) and is_drawn_at(drawn.to, capsule.to)
+    expect drawn.radius == capsule.radius
+
+    // Paint that spilled over the outline would make the part look bigger than it is.
+    paint = drawn_part(tab, i, layer: "paint")
+    expect paint.from == drawn.from and paint.to == drawn.to and paint.radius < drawn.radius
+  }
+
+  expect tab.count(css(`.part[stroke-linecap="round"]`)) == parts.size
+}
+
+fn expect_latches_drawn(tab: BrowserTab, ride: Ride) {
+  latches = ride.latches
+  for (name, latch) in [("frame", latches.frame), ("stem", latches.stem), ("seat", latches.seat)] {
+    expect tab.count(css(".latch.{name}.{latch.state().name}")) == 1
+    expect tab.count(css(".latch.{name} .rattle")) == (if latch.is_rattling() { 1 } else { 0 })
+  }
+}
+
+fn footprint_of(solid: Solid) -> Text {
+  box = solid.bounds()
+  size = "[width='{box.width()}'][height='{box.height()}'][rx='{solid.radius}']"
+  css(":is(.solid, .train > .body)[x='{box.left}'][y='{box.top}']{size}")
+}
+
+fn expect_solids_drawn(tab: BrowserTab, ride: Ride) {
+  vicinity = around(ride.motion.bike.hinge, 500.0)
+  for solid in ride.town.solids {
+    if solid.bounds().meets(vicinity) { expect tab.count(footprint_of(solid)) == 1 }
+  }
+}
+
+fn stage_of(fold: F64) -> Str {
+  if fold == 0.0 { "up" } else if fold < 1.0 { "falling" } else { "down" }
+}
+
+// The frame, the stem and the seat, in a word each.
+fn shape_of(bike: Bike) -> Text {
+  frame = if bike.bend == 0.0 { "straight" } else if bike.is_folded() { "luggage" } else { "bent" }
+  "{frame} {stage_of(bike.stem_fold)} {stage_of(bike.seat_fold)}"
+}
+
+// The pilot behind the title rides the same way every time, so the test can ride along with it.
+test "from the start to the train, what's drawn is what collides, in every shape" {
+  set_time_limit(240s)
+  tab = open_tab("/")
+  tab.set_frame_rate(10)
+  var ride = Day.monday.ride(), pilot = Pilot { route: Day.monday.route() }, shapes = List<Text>()
+  var frames = 0
+  while ride.outcome() == :riding {
+    wait(100ms)
+    drawn = hinge(tab)
+    while not is_drawn_at(drawn, ride.motion.bike.hinge) {
+      expect ride.outcome() == :riding
+      ride.step(pilot.controls(ride))
+    }
+
+    // Reading the page is slow, so it's read once a second and whenever the shape has changed.
+    frames += 1
+    shape = shape_of(ride.motion.bike)
+    if shapes.last() == shape and frames % 10 != 0 { continue }
+    if shapes.last() != shape { shapes.push(shape) }
+    expect_bicycle_drawn(tab, ride)
+    expect_latches_drawn(tab, ride)
+    expect_solids_drawn(tab, ride)
+  }
+
+  expect shapes == [
+    "straight up up", "bent up up", "bent falling up", "bent down up",
+    "bent down falling", "bent down down", "luggage down down",
+  ]
+}
+
+test "each day draws its own town" {
+  tab = open_tab("/")
+  for day in Day.all {
+    tab.click(css(".day-{day.name}"))
+    expect_bicycle_drawn(tab, day.ride())
+    expect_solids_drawn(tab, day.ride())
+    tab.reload()
+  }
+}
+
+// A transform or a style could move the bicycle and leave its attributes right. So this measures
+// the real screen, by the parked car, whose corner is at (604, 3124) and which is 352 long.
+test "on the screen, the bicycle has the town's scale and stands where it collides" {
+  set_time_limit(120s)
+  tab = ready_for("Ride Monday")
+  car = tab.bounding_box(css(".solid.car"))
+  scale = car.width / 352.0
+  for i, part in Day.monday.ride().motion.bike.parts() {
+    box = tab.bounding_box(css(".bicycle > :nth-child({i + 1} of .part)"))
+    on_screen = point(box.x + box.width / 2.0 - car.x, box.y + box.height / 2.0 - car.y)
+    expect (point(604.0, 3124.0) + on_screen / scale - part.capsule.bounds().center()).length()
+      < 0.5
+  }
+}
