@@ -139,6 +139,13 @@ pub fn Bike.width(self, course: F64) -> F64 {
 
 // Whether no part overlaps any of the solids.
 pub fn Bike.is_clear_of(self, solids: [Solid]) -> Bool {
+  // No part is let off, and no solid that's within reach.
+  claim result == (every solid in solids {
+    if solid.bounds().meets(around(@hinge, reach)) {
+      every part in @parts() { part.capsule.contact(solid) is none }
+    }
+  })
+
   parts = @parts()
   vicinity = around(@hinge, reach)
   solids.all(solid => {

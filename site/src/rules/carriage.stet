@@ -51,4 +51,10 @@ pub fn is_aboard(bike: Bike) -> Bool {
 }
 
 // Whether some part has crossed the edge of the platform.
-pub fn has_entered(bike: Bike) -> Bool { bike.parts().any(part => part.capsule.bounds().top < 0.0) }
+pub fn has_entered(bike: Bike) -> Bool {
+  claim result == (any part in bike.parts() {
+    min(part.capsule.from.y, part.capsule.to.y) - part.capsule.radius < 0.0
+  })
+
+  bike.parts().any(part => part.capsule.bounds().top < 0.0)
+}

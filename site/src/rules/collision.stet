@@ -37,9 +37,16 @@ spec fn is_folded_like(bike: Bike, other: Bike, is_hinged: Bool) -> Bool {
     and (is_hinged or identical(bike.bend, other.bend))
 }
 
+// The train's wall is 44 thick, so a move this short can't take the hinge from one side to the
+// other.
+pub spec fn is_short_move(from: Bike, to: Bike) -> Bool {
+  identical(to, from) or (to.hinge - from.hinge).length() <= 16.0
+}
+
 // Makes as much of the wanted move as the solids allow.
 pub fn land(from: Motion, wanted: Motion, stance: Stance, solids: [Solid]) -> Landing {
   claim if from.bike.is_clear_of(solids) { result.motion.bike.is_clear_of(solids) }
+  claim is_short_move(from.bike, result.motion.bike)
   claim is_folded_like(result.motion.bike, from.bike, stance == :hinged)
     or is_folded_like(result.motion.bike, wanted.bike, stance == :hinged)
   claim if result.impact >= crash_speed { from.speed >= 400.0 and result.motion.speed <= 180.0 }
@@ -154,6 +161,7 @@ fn speed_left(speed: F64, blocked: F64) -> F64 {
 // Tries the whole move, then the move with no change of shape, and then the change of shape alone.
 fn find_room(from: Bike, wanted: Bike, is_hinged: Bool, solids: [Solid]) -> Bike {
   claim result.is_clear_of(solids) or identical(result, from)
+  claim is_short_move(from, result)
   claim is_folded_like(result, from, is_hinged) or is_folded_like(result, wanted, is_hinged)
 
   nearby = within_a_move(from, solids)

@@ -27,6 +27,7 @@ pub fn ending_of(ride: Ride) -> Ending {
 
 pub fn is_train_leaving(ride: Ride) -> Bool {
   claim if ride.outcome() == :boarded { result }
+  claim if ride.ticks_left == 0 and not has_entered(ride.motion.bike) { result }
 
   // It never leaves before time without the rider, or with a bicycle sticking out of it.
   claim if result and ride.outcome() != :boarded {

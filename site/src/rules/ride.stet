@@ -3,7 +3,7 @@
 import math
 import ./bike { Bike }
 import ./carriage { is_aboard }
-import ./collision { crash_speed }
+import ./collision { crash_speed, is_short_move }
 import ./handling { Controls, Latches, Motion, Stance }
 import ./latch { Jolt, hardest_jolt, is_fair, shut_with, ticks_per_second }
 import ./legs { Legs }
@@ -118,6 +118,9 @@ pub fn Ride.step(edit self, controls: Controls) {
   claim if was_riding { is_fair(old @latches.stem, @jolt, @latches.stem) }
   claim if was_riding { is_fair(old @latches.seat, @jolt, @latches.seat) }
 
+  // The walls stay where they are, and the bicycle can't jump one.
+  claim identical(@town, old @town) and is_short_move(old @motion.bike, @motion.bike)
+
   // Every latch that's shut feels the jolt.
   claim if was_riding and not old @latches.frame.is_open() {
     @latches.frame == (old @latches.frame).after(@jolt)
@@ -184,6 +187,7 @@ pub fn Ride.step(edit self, controls: Controls) {
 
 fn Ride.move(self, controls: Controls, is_bursting: Bool) -> collision.Landing {
   claim result.motion.bike.is_clear_of(@town.solids)
+  claim is_short_move(@motion.bike, result.motion.bike)
   claim @latches.hold_up(result.motion.bike)
   claim if result.impact >= crash_speed { @motion.speed >= 400.0 and result.motion.speed <= 180.0 }
 
