@@ -28,7 +28,13 @@ pub data Part { kind: PartKind, capsule: Capsule, is_front: Bool }
 pub fn Bike.front_angle(self) -> F64 { @rear_angle + @bend }
 
 // How far the two halves have tucked in side by side, from 0 to 1.
-pub fn Bike.tuck(self) -> F64 { max(@bend.abs() - widest_swing, 0.0) / (pi - widest_swing) }
+pub fn Bike.tuck(self) -> F64 {
+  claim if result > 0.0 { @is_tucking() }
+
+  max(@bend.abs() - widest_swing, 0.0) / (pi - widest_swing)
+}
+
+pub spec fn Bike.is_tucking(self) -> Bool { @bend.abs() > widest_swing }
 
 pub fn Bike.is_folded(self) -> Bool {
   @bend.abs() == pi and @stem_fold == 1.0 and @seat_fold == 1.0

@@ -30,11 +30,11 @@ const rear_inertia = 500.0
 // wall was met. It's 0 if the bicycle is too slow to crash.
 pub data Landing { motion: Motion, impact: F64 }
 
-// Walls fold nothing, though they can swing a frame that's already hinged.
+// Walls fold nothing, though they can swing a frame that's already hinged, as far as it goes.
 spec fn is_folded_like(bike: Bike, other: Bike, is_hinged: Bool) -> Bool {
   identical(bike.stem_fold, other.stem_fold)
     and identical(bike.seat_fold, other.seat_fold)
-    and (is_hinged or identical(bike.bend, other.bend))
+    and (identical(bike.bend, other.bend) or (is_hinged and not bike.is_tucking()))
 }
 
 // The train's wall is 44 thick, so a move this short can't take the hinge from one side to the

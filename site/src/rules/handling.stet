@@ -44,11 +44,20 @@ pub fn Latches.are_all_open(self) -> Bool {
   @frame.is_open() and @stem.is_open() and @seat.is_open()
 }
 
-// Whether nothing is folded that has its latch shut.
+// Whether nothing is folded that has its latch shut, and it's only luggage with all three open.
 pub spec fn Latches.hold_up(self, bike: Bike) -> Bool {
   (@frame.is_open() or bike.bend == 0.0)
     and (@stem.is_open() or bike.stem_fold == 0.0)
     and (@seat.is_open() or bike.seat_fold == 0.0)
+    and (@are_all_open() or not bike.is_tucking())
+}
+
+spec fn Latches.allow(self, stance: Stance) -> Bool {
+  match stance {
+    :straight | :bursting => true
+    :hinged => @frame.is_open()
+    :luggage => @are_all_open()
+  }
 }
 
 // One jolt shakes all three.
@@ -70,8 +79,11 @@ pub fn Motion.next(
   stance: Stance,
   ground: Ground,
 ) -> Motion {
-  claim if latches.hold_up(@bike) and (latches.frame.is_open() or stance is :straight | :bursting) {
-    latches.hold_up(result.bike)
+  claim if latches.hold_up(@bike) and latches.allow(stance) { latches.hold_up(result.bike) }
+
+  // Each tick of a burst takes at least 0.06 radians out of the bend, until there's none.
+  claim if stance == :bursting and @bike.bend.abs() <= pi {
+    result.bike.bend == 0.0 or result.bike.bend.abs() <= @bike.bend.abs() - 0.06
   }
 
   // Folded handlebars are slow to answer.
@@ -126,7 +138,7 @@ fn swung(bike: Bike, stance: Stance, course: F64, steer: F64) -> Bike {
     :bursting => Bike {
       ..bike,
       rear_angle: eased(bike.rear_angle, course, 20.0),
-      bend: approach(bike.bend, 0.0, 8.0 * tick),
+      bend: straightened(bike.bend),
     }
     :luggage => Bike {
       ..bike,
@@ -134,6 +146,13 @@ fn swung(bike: Bike, stance: Stance, course: F64, steer: F64) -> Bike {
       bend: approach(bike.bend, pi.copysign(bike.bend), 8.5 * tick),
     }
   }
+}
+
+fn straightened(bend: F64) -> F64 {
+  claim if bend.abs() <= pi { result == 0.0 or result.abs() <= bend.abs() - 0.06 }
+  claim if result.abs() > widest_swing { bend.abs() > widest_swing }
+
+  approach(bend, 0.0, 8.0 * tick)
 }
 
 // The frame flops to the side that it's steered to, and then stays there.

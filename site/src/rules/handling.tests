@@ -46,6 +46,25 @@ test "a hinged frame turns on a coin" {
   expect u_turn_width(frame_open, 0.0) == 0.0
 }
 
+test "an open stem or seat comes down in a quarter of a second, whatever the other latches do" {
+  (stem, seat) = (each(tight, :open), each(tight, :open))
+  bike = ridden(parked, Latches { frame: each(tight, :open), stem, seat }, Controls {}, 31).bike
+  expect bike.stem_fold == (if stem.is_open() { 1.0 } else { 0.0 })
+  expect bike.seat_fold == (if seat.is_open() { 1.0 } else { 0.0 })
+}
+
+// How far the bicycle turns in the first fifth of a second of steering.
+fn swerve(latches: Latches) -> F64 {
+  ridden(Motion { ..parked, speed: 500.0 }, latches, Controls { steer: 1.0 }, 24).course
+}
+
+test "an open stem slows the steering and not the pedals, and an open seat does the opposite" {
+  stem_open = Latches { ..all_shut, stem: :open }
+  expect 0.0 < swerve(stem_open) < 0.8 * swerve(all_shut)
+  expect swerve(Latches { ..all_shut, seat: :open }) == swerve(all_shut)
+  expect ridden(parked, stem_open, pedaling, 240).speed == 700.0
+}
+
 test "a burst pulls the frame straight, even from luggage" {
   luggage = ridden(parked, all_open, Controls {}, 60)
   expect luggage.bike.is_folded()

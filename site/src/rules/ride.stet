@@ -133,8 +133,8 @@ pub fn Ride.step(edit self, controls: Controls) {
   spec left = (old self).ground()
   claim if was_riding and @jolt > 0 { @has_crashed or is_bump(left, @ground()) }
 
-  // Rolling onto one of those gives its whole jolt, forward or backward.
-  claim if was_riding and left != @ground() and not @has_crashed and @motion.bike.tuck() == 0.0 {
+  // Rolling onto one of those gives its whole jolt, forward or backward, unless it's luggage.
+  claim if was_riding and left != @ground() and not @has_crashed and not @motion.bike.is_tucking() {
     @jolt == jolt_of(@motion.speed, tiles.roughness(left, @ground()))
   }
 
@@ -142,6 +142,11 @@ pub fn Ride.step(edit self, controls: Controls) {
   claim if old @latches.frame.is_open() { @latches.frame.is_open() or @legs.is_bursting() }
   claim if old @latches.stem.is_open() { @latches.stem.is_open() }
   claim if old @latches.seat.is_open() { @latches.seat.is_open() }
+
+  // A burst that has got the frame straight shuts it, so loosely that it rattles at once.
+  claim if was_riding and old @latches.frame.is_open() {
+    @latches.frame.is_rattling() == (@legs.is_bursting() and @motion.bike.bend == 0.0)
+  }
 
   // A slow bump is no crash. A crash leaves too little speed for another, and spoils the fold.
   claim if was_riding and @has_crashed {
