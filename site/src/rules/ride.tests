@@ -214,11 +214,14 @@ fn hit(start: Ride, controls: Controls) -> (F64, List<Jolt>) {
   (speed, jolts)
 }
 
-// The jolt rises evenly from 11 at 408 to 25 at 700. Two that are this near the line are within 1
-// of each other at the same speed, and the faster is never softer by more than that.
+// The jolt rises evenly from 11 at 408 to 25 at 700.
+fn square_jolt(speed: F64) -> F64 { 11.0 + (speed - 408.0) * 14.0 / 292.0 }
+
+// Two jolts that are this near the line are within 1 of each other at the same speed, and the
+// faster is never softer by more than that.
 fn is_right_for_square_hit(speed: F64, jolts: [Jolt]) -> Bool {
   if speed < 400.0 { return jolts.is_empty() }
-  jolts is [jolt] and F64(jolt).is_near(11.0 + (speed - 408.0) * 14.0 / 292.0, 0.6)
+  jolts is [jolt] and F64(jolt).is_near(square_jolt(speed), 0.6)
 }
 
 test "any square hit on anything solid has the one jolt that its speed gives" (
@@ -232,6 +235,40 @@ test "any square hit on anything solid has the one jolt that its speed gives" (
     launched(lined_up(target, latches_with(open.0, open.1, open.2)), F64(speed), F64(back) / 10.0)
   (hit_at, jolts) = hit(start, Controls { pedal })
   expect is_right_for_square_hit(hit_at, jolts)
+}
+
+// In thousandths of a radian off square.
+type Skew = Int where -99 <= it <= 99
+type Slant = Int where -1200 <= it <= 1200
+
+test "a hit within 0.1 radians of square is square" (
+  open: (Bool, Bool, Bool),
+  skew: Skew,
+  speed: Speed,
+  back: u8,
+) {
+  start = lined_up(:house, latches_with(open.0, open.1, open.2), slant: F64(skew) / 1000.0)
+  (hit_at, jolts) = hit(launched(start, F64(speed), F64(back) / 10.0), pedaling)
+  expect is_right_for_square_hit(hit_at, jolts)
+}
+
+test "a hit at any slant is at most one crash, and no harder than a square one" (
+  open: (Bool, Bool, Bool),
+  slant: Slant,
+  speed: Speed,
+  back: u8,
+) {
+  start = lined_up(:house, latches_with(open.0, open.1, open.2), slant: F64(slant) / 1000.0)
+  (hit_at, jolts) = hit(launched(start, F64(speed), F64(back) / 10.0), pedaling)
+  expect jolts.size <= 1 and jolts.all(jolt => F64(jolt) <= square_jolt(hit_at) + 0.6)
+}
+
+test "further off square the jolt is softer, and soon there's none" {
+  jolts = [0.09, 0.15, 0.2, 0.3].map(slant => {
+    hit(launched(lined_up(:house, tight, slant: slant), 700.0, 3.0), pedaling).1.sum()
+  })
+
+  expect 25 == jolts[0] > jolts[1] > jolts[2] > jolts[3] == 0
 }
 
 test "a square hit jolts the same while the bicycle is folding up or being pulled straight" (
@@ -265,6 +302,14 @@ test "a hit off the middle of a post jolts the same wherever the ride began" {
   latches = each(tight, latches_with(true, true, true))
   aside = point(each(2.0, 4.0, 7.0), 0.0)
   expect is_free_of_luck(moved(lined_up(each(Target.bollard, :tree), latches), aside), 700.0)
+}
+
+// The rear wheel crabs along some 90 to the right of the front one. `hit` panics if it misses.
+test "a post that meets the trailing half of a hinged frame swings it aside, and is no crash" {
+  hinged = lined_up(:bollard, latches_with(true, false, false))
+  start = launched(moved(hinged, point(-F64(each(80..125)), 0.0)), 500.0, 3.0)
+  expect hit(start, pedaling) == (500.0, List<Jolt>())
+  expect ridden(start, pedaling, 120).motion.bike.rear_axle().y < 1200.0
 }
 
 test "handlebars that jam in the door jolt as a square hit does" {
