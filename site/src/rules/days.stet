@@ -15,6 +15,11 @@ pub table Day | label: Str  | title: Str           | door_width: F64 | seconds: 
   friday      | "Friday"    | "The Long Way Round" | 72.0            | 60          | 24
 }
 
+// The door gets narrower through the week.
+claim every day: Day {
+  if day.next() is some(next) { next.door_width < day.door_width }
+}
+
 const monday_map: Str = embed "../maps/monday.txt"
 const tuesday_map: Str = embed "../maps/tuesday.txt"
 const wednesday_map: Str = embed "../maps/wednesday.txt"
@@ -69,7 +74,11 @@ pub fn Day.route(self) -> Route {
 }
 
 // The day after, or none after Friday.
-pub fn Day.next(self) -> Day? { Day.all.get(Int(self) + 1) }
+pub fn Day.next(self) -> Day? {
+  claim if result is some(next) { Int(next) == Int(self) + 1 } else { self == :friday }
+
+  Day.all.get(Int(self) + 1)
+}
 
 pub fn Day.town(self) -> Frozen<Town> { Frozen.of(Town(map(self), @door_width)) }
 

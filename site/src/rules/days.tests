@@ -56,6 +56,85 @@ test "every way to a train goes through an alley" {
   for day in Day.all { expect not has_wide_way_to_train(day) }
 }
 
+// Whether a tile is walled in at all four corners, as is every tile of an alley, its bends and its
+// junctions. It's worked out from the map's text, and not by `Town.is_alley`.
+fn is_narrow(lines: [Str], column: Int, row: Int) -> Bool {
+  [(-1, -1), (1, -1), (1, 1), (-1, 1)].all(
+    ((right, down)) => is_built_on(lines, column + right, row + down)
+  )
+}
+
+fn is_built_on(lines: [Str], column: Int, row: Int) -> Bool {
+  if row < 0 { return false }
+  symbol = lines.get(row)?.bytes.get(column) else return true
+  symbol is '#' | '%' | '~'
+}
+
+// Floods the map as a straight bicycle could, which may go through an alley but not turn in one.
+fn has_straight_way_to_train(map: Str, start: (Int, Int)) -> Bool {
+  lines = map.lines()
+  var seen = Set<(Int, Int, Bool)>(), frontier: List<(Int, Int, Bool)> = [(start.0, start.1, true)]
+  while frontier.pop() is some((column, row, is_across)) {
+    if row == 0 { return true }
+    if is_built_on(lines, column, row) or seen.has((column, row, is_across)) { continue }
+    seen.add((column, row, is_across))
+    (right, down) = if is_across { (1, 0) } else { (0, 1) }
+    frontier.extend([
+      (column + right, row + down, is_across),
+      (column - right, row - down, is_across),
+    ])
+    if not is_narrow(lines, column, row) { frontier.push((column, row, not is_across)) }
+  }
+
+  false
+}
+
+test "every way to a train has to turn inside an alley" {
+  for day in Day.all {
+    expect not has_straight_way_to_train(map(day), turns(day)[0])
+  }
+
+  expect has_straight_way_to_train("=D=\n#,#\n#,#\n#,#\n,,,\n,,,", (0, 5))
+}
+
+// A bend is this with two of its arms walled up, and a fork with one, so they have less room still.
+const crossroads = """
+  ===D===
+  ###,###
+  ###,###
+  ,,,,,,,
+  ###,###
+  ###,###
+  """
+
+// Whether the bicycle fits anywhere in the crossroads. The places are 2 apart, so the walls are
+// shaved by 2 to make sure that no fit is missed between them.
+fn fits_at_crossroads(bike: Bike) -> Bool {
+  walls = Town(crossroads, 100.0).solids.map(solid => Solid { ..solid, radius: solid.radius - 2.0 })
+  for x in 240..600 by 2 {
+    for y in 240..600 by 2 {
+      if Bike { ..bike, hinge: point(F64(x), F64(y)) }.is_clear_of(walls) { return true }
+    }
+  }
+
+  false
+}
+
+// The crossroads looks the same from all four sides, so one diagonal stands for them all.
+test "no straight bicycle fits across a place where alleys meet" {
+  set_time_limit(120s)
+  bike = Bike {
+    hinge: point(0.0, 0.0),
+    rear_angle: pi / 4.0,
+    steering: each(-0.45, 0.0, 0.45),
+    stem_fold: each(0.0, 1.0),
+    seat_fold: each(0.0, 1.0),
+  }
+
+  expect not fits_at_crossroads(bike)
+  expect fits_at_crossroads(Bike { ..bike, rear_angle: 0.0, bend: pi / 2.0 })
+}
+
 const corner = """
   ===D===
   #######
