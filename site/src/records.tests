@@ -1,5 +1,5 @@
 import test_tabs { BrowserTab, css, open_blank_tab, open_tab, role, wait }
-import ./playing { Silence, follow_route }
+import ./playing { Silence, follow_route, ready_for }
 import ./sound { Speaker }
 
 with test_tabs, Speaker = Silence {}
@@ -40,6 +40,22 @@ test "a whole ride by the keys is scored, saved and followed by the next day" {
   tab.reload()
   expect stars(tab, "monday") == "3 of 3 stars" and stars(tab, "tuesday") == "0 of 3 stars"
   expect tab.texts(css(".day-monday small")) == ["35.0 s spare"] and tab.is_visible("Ride Tuesday")
+}
+
+test "a ride is saved as it ends, under its own day, beside what another tab saved meanwhile" {
+  set_time_limit(240s)
+  tab = ready_for(css(".day-wednesday"))
+
+  // This tab hasn't yet heard of the other's save when it makes its own.
+  friday = `{"days": {"friday": {"ticks_to_spare": 2880, "is_ideal": true}}}`
+  tab.store(:local, "logbook", friday, is_heard: false)
+  follow_route(tab, Day.wednesday.route(), () => tab.count(css(".train.leaving")) == 1)
+  clock = tab.texts(css(".clock"))[0]
+
+  // The player doesn't wait for the result.
+  tab.reload()
+  expect tab.texts(css(".timetable small")) == ["", "", "{clock} s spare", "", "24.0 s spare"]
+  expect stars(tab, "friday") == "3 of 3 stars"
 }
 
 test "the timetable shows each day's own stars, and any day can be ridden" {

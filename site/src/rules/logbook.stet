@@ -21,6 +21,12 @@ pub fn catch_of(ride: Ride) -> Catch? {
 pub type Star = caught | brisk | ideal
 
 pub fn has_star(day: Day, caught: Catch?, star: Star) -> Bool {
+  claim if star == :caught { result == (caught is not none) }
+  claim if star == :ideal { result == (caught is some(best) and best.is_ideal) }
+  claim if star == :brisk {
+    result == (caught is some(best) and best.ticks_to_spare / 120 >= day.brisk)
+  }
+
   some(best) = caught else return false
   match star {
     :caught => true
@@ -41,6 +47,10 @@ pub fn Logbook.enter(edit self, day: Day, caught: Catch) {
     has_star(day, @best(day), star)
       == (has_star(day, (old self).best(day), star) or has_star(day, caught, star))
   }
+
+  // The best time is the better of the old one and this one.
+  spec record = (old self).best(day)?.ticks_to_spare else 0
+  claim @best(day) is some(best) and best.ticks_to_spare == max(record, caught.ticks_to_spare)
 
   claim every other: Day { other == day or @best(other) == (old self).best(other) }
 
