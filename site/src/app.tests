@@ -52,6 +52,37 @@ test "the bicycle waits for the player, goes while a key is held, and steers the
   expect hinge(tab).y < start.y - 10.0
 }
 
+// Monday starts by facing right, so the rider's left is up the map.
+test "each arrow key and its letter does what the README says" {
+  for (keys, along, across) in [
+    (["up", "w"], 1, 0),
+    (["down", "s"], -1, 0),
+    (["left", "a"], 1, -1),
+    (["right", "d"], 1, 1),
+  ] {
+    for key in keys {
+      tab = ready_for("Ride Monday")
+      start = hinge(tab)
+      if across != 0 { tab.key_down("up") }
+      tab.key_down(key)
+      wait(500ms)
+      moved = hinge(tab) - start
+      expect moved.x * F64(along) > 30.0
+      expect if across == 0 { moved.y == 0.0 } else { moved.y * F64(across) > 5.0 }
+      tab.close()
+    }
+  }
+}
+
+test "P and Escape each pause a ride, and stop its clock" {
+  tab = ready_for("Ride Monday")
+  tab.key_down("up")
+  wait(1s)
+  tab.press(each("p", "escape"))
+  wait(2s)
+  expect tab.is_visible("For once, the train will wait.") and tab.texts(css(".clock")) == ["49.0"]
+}
+
 test "letting go of one of two keys for the pedals keeps them turning" {
   tab = ready_for("Ride Monday")
   tab.key_down("up")

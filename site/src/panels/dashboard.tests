@@ -37,6 +37,14 @@ test "the gauges warn of the jolt that opens the frame, and then show it open" {
   expect tab.has_text(role(:status), "Hinged!")
 }
 
+// The third curb comes after 4.7 seconds, and a hinged frame is too slow to beat a hold of 37.
+test "a loose latch that the next jolt won't beat is shown as rattling" {
+  tab = ready_for("Ride Monday")
+  tab.key_down("up")
+  wait(5s)
+  expect holds(tab) == ["", "37", "62"] and states(tab) == ["open", "rattling", "tight"]
+}
+
 test "the width is the handlebars' until the frame swings out, and is set against the door's" {
   tab = ready_for("Ride Monday")
   expect tab.texts(css(".fit b, .fit small")) == ["86", "door is 96"]
