@@ -1,5 +1,5 @@
 import test_tabs { becomes_true, css, open_tab, role, wait }
-import ./playing { Silence, drawn_part, hinge, ready_for }
+import ./playing { Silence, drawn_part, follow_route, hinge, ready_for }
 import ./rules/handling { Controls }
 import ./rules/days { Day }
 import ./sound { Speaker }
@@ -140,6 +140,18 @@ test "a rider who dawdles sees the train go, and can try again" {
   expect tab.count(css(".train.leaving")) == 1 and tab.count(css(".bicycle.leaving")) == 0
   tab.press("enter")
   expect not tab.is_visible("Missed it") and tab.count(css(".train.leaving")) == 0
+}
+
+// The ride takes 19.6 seconds, so this late start has the clock run out in the doorway.
+test "a bicycle that's half in when time runs out holds up the train, and earns nothing" {
+  set_time_limit(240s)
+  tab = ready_for("Ride Monday")
+  tab.press("down")
+  wait(30600ms)
+  follow_route(tab, Day.monday.route(), () => tab.count(css(".heading")) == 0)
+  wait(1200ms)
+  expect tab.is_visible("Stuck in the door") and tab.count(css(".leaving")) == 0
+  expect tab.stored(:local, "logbook") is none
 }
 
 test "a curb calls out its jolt and the latch that it opened, and the words then go" {

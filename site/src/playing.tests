@@ -27,11 +27,13 @@ fn numbers_in(text: Str?) -> List<F64> {
   words.split(' ').list().filter_map(word => word.to_float())
 }
 
-// Where the hinge is drawn.
-pub fn hinge(tab: BrowserTab) -> Vector {
-  numbers = numbers_in(tab.attribute(css(".latch.frame"), "transform"))
+// Where a latch's lamp is drawn.
+pub fn lamp(tab: BrowserTab, name: Str) -> Vector {
+  numbers = numbers_in(tab.attribute(css(".latch.{name}"), "transform"))
   point(numbers[0], numbers[1])
 }
+
+pub fn hinge(tab: BrowserTab) -> Vector { lamp(tab, "frame") }
 
 // Where the arrow in front of the bicycle points.
 fn course(tab: BrowserTab) -> F64 {

@@ -37,6 +37,15 @@ test "the gauges warn of the jolt that opens the frame, and then show it open" {
   expect tab.has_text(role(:status), "Hinged!")
 }
 
+test "a latch isn't about to go if the next jolt only equals its hold" {
+  tab = ready_for("Ride Monday")
+  tab.key_down("up")
+  wait(2s)
+  tab.key_up("up")
+  wait(300ms)
+  expect tab.texts(css(".hold.frame b, .bump b")) == ["26", "26"] and states(tab)[0] == "rattling"
+}
+
 // The third curb comes after 4.7 seconds, and a hinged frame is too slow to beat a hold of 37.
 test "a loose latch that the next jolt won't beat is shown as rattling" {
   tab = ready_for("Ride Monday")
@@ -51,6 +60,12 @@ test "the width is the handlebars' until the frame swings out, and is set agains
   expect tab.count(css(".fit.tight")) == 1
   tab.key_down("up")
   wait(4s)
+  expect tab.count(css(".fit.open")) == 1
+}
+
+test "handlebars of 86 are shown as too wide for Tuesday's door of 84" {
+  tab = ready_for(css(".day-tuesday"))
+  expect tab.texts(css(".fit b, .fit small")) == ["86", "door is 84"]
   expect tab.count(css(".fit.open")) == 1
 }
 

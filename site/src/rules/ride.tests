@@ -96,6 +96,12 @@ test "a bicycle that comes undone in an alley stays hinged until there's room to
     else panic("there's no room to start")
   expect ridden(start, pedaling, 60).stance() == :hinged
   expect ridden(start, pedaling, 240).motion.bike.is_folded()
+
+  // Half of it in the alley is enough, on the way out or on the way in.
+  for (row, course) in [(4, -pi / 2.0), (3, pi / 2.0)] {
+    half_in = Ride.start(start.town, center_of(3, row), course, undone, 10)
+    expect half_in?.stance() == :hinged
+  }
 }
 
 // Pedals from rest into a house and presses on, and returns what happened and the holds it left.

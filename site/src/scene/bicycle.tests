@@ -1,9 +1,10 @@
 import test_tabs { BrowserTab, css, open_tab, wait }
-import ../playing { Silence, drawn_part, hinge, ready_for }
+import ../playing { Silence, drawn_part, hinge, lamp, ready_for }
 import ../rules/days { Day }
-import ../rules/geometry { Solid, around }
+import ../rules/geometry { Bounds, Solid, around }
 import ../rules/pilot { Pilot }
 import ../rules/ride { Ride }
+import ../rules/tiles { Tile }
 import ../rules/vector { point }
 import ../sound { Speaker }
 
@@ -29,7 +30,9 @@ fn expect_bicycle_drawn(tab: BrowserTab, ride: Ride) {
 }
 
 fn expect_latches_drawn(tab: BrowserTab, ride: Ride) {
-  latches = ride.latches
+  (latches, bike) = (ride.latches, ride.motion.bike)
+  expect is_drawn_at(lamp(tab, "stem"), bike.stem_top())
+  expect is_drawn_at(lamp(tab, "seat"), bike.seat_post())
   for (name, latch) in [("frame", latches.frame), ("stem", latches.stem), ("seat", latches.seat)] {
     expect tab.count(css(".latch.{name}.{latch.state().name}")) == 1
     expect tab.count(css(".latch.{name} .rattle")) == (if latch.is_rattling() { 1 } else { 0 })
@@ -42,8 +45,7 @@ fn footprint_of(solid: Solid) -> Text {
   css(":is(.solid, .train > .body)[x='{box.left}'][y='{box.top}']{size}")
 }
 
-fn expect_solids_drawn(tab: BrowserTab, ride: Ride) {
-  vicinity = around(ride.motion.bike.hinge, 500.0)
+fn expect_solids_drawn(tab: BrowserTab, ride: Ride, vicinity: Bounds) {
   for solid in ride.town.solids {
     if solid.bounds().meets(vicinity) { expect tab.count(footprint_of(solid)) == 1 }
   }
@@ -81,7 +83,7 @@ test "from the start to the train, what's drawn is what collides, in every shape
     if shapes.last() != shape { shapes.push(shape) }
     expect_bicycle_drawn(tab, ride)
     expect_latches_drawn(tab, ride)
-    expect_solids_drawn(tab, ride)
+    expect_solids_drawn(tab, ride, around(ride.motion.bike.hinge, 500.0))
   }
 
   expect shapes == [
@@ -90,14 +92,29 @@ test "from the start to the train, what's drawn is what collides, in every shape
   ]
 }
 
-test "each day draws its own town" {
-  tab = open_tab("/")
+// A very tall window sees all the way to the train, and a very wide one right across the town.
+test "each day draws its own solids and its own door" {
+  set_time_limit(120s)
+  var kinds = Set<Tile>()
   for day in Day.all {
-    tab.click(css(".day-{day.name}"))
-    expect_bicycle_drawn(tab, day.ride())
-    expect_solids_drawn(tab, day.ride())
-    tab.reload()
+    (tab, ride) = (ready_for(css(".day-{day.name}")), day.ride())
+    near = around(ride.motion.bike.hinge, 450.0)
+    for (width, height, seen) in [
+      (300, 3000, Bounds { ..near, top: -400.0 }),
+      (3000, 300, Bounds { ..near, left: 0.0, right: ride.town.bounds().right }),
+    ] {
+      tab.resize(width, height)
+      expect_solids_drawn(tab, ride, seen)
+      for fixture in ride.town.fixtures {
+        if fixture.solid.bounds().meets(seen) { kinds.add(fixture.tile) }
+      }
+    }
+
+    tab.close()
   }
+
+  // Houses, hedges, water, cars, stalls, benches, bollards and both kinds of tree.
+  expect kinds.size == 9
 }
 
 // A transform or a style could move the bicycle and leave its attributes right. So this measures
