@@ -26,7 +26,8 @@ only been tried in Chromium.
 A touch screen gets buttons. Follow the pink dots, and begin to steer a little before a tight corner.
 
 Curbs, cobbles, crashes and the platform's yellow strip all jolt the bicycle, and harder the faster
-it's going. The gauges show each latch's hold, with a needle for the jolt that's coming.
+it's going, forward or backward. Luggage has its front wheel up, so only a crash jolts that. The
+gauges show each latch's hold, with a needle for the next bump in the way that it's rolling.
 
 A crash takes a speed of 400, where a straight bicycle's top speed is 700, so a slow bump doesn't
 jolt. Nor does scraping along a wall, glancing off one or pressing on against one.
@@ -35,60 +36,90 @@ jolt. Nor does scraping along a wall, glancing off one or pressing on against on
 |-|-|
 | The frame | The bicycle is slower, crabs sideways and turns on a coin |
 | The stem | The handlebars fold in, so it's narrower and slower to steer |
-| The seat | The bag swings into line, so it's narrower and slower to pedal |
+| The seat | It's slower to pedal. The bag swings into line, so it's narrower once the handlebars are in |
 | All three | It folds into luggage, which slides, and can be scooted. In an alley it has no room to, and stays hinged |
 
 There are five days, and the door gets narrower through the week. Each day has three stars: for
 catching the train, for having time to spare, and for an ideal fold. That means boarding completely
-folded, within two seconds of the last latch letting go, and with no crash from then on. The browser
+folded, within two seconds of the last latch letting go, and with no crash from then on. Those are
+seconds on the station's clock, which slows with everything else for the last slide. The browser
 keeps your stars and best times.
 
 ## The rules
 
 **A latch opens only when a jolt beats its remaining hold, and it rattles beforehand.** This is
-proved for every tick of a ride. A latch rattles once its hold is below the hardest possible jolt,
-and opens exactly when a jolt is greater than its hold and it has rattled for half a second. Any
-other jolt wears its hold down by half of that jolt, though never below 1. How hard each curb or
-crash jolts, and that a rattle is seen and sounded, are only tested.
+proved for every tick of a ride, and again for whole rides on any day, by a watcher that keeps its
+own count. A latch rattles once its hold is below the hardest possible jolt, and opens exactly when
+a jolt is greater than its hold and it has rattled for half a second. Any other jolt wears its hold
+down by half of that jolt, rounded down, though never below 1. That each rattle is seen and sounded,
+and that the page runs 120 ticks a second, are only tested.
+
+**Only curbs, cobbles, crashes and the yellow strip jolt.** It's proved that any jolt but a crash's
+comes from the front wheel crossing a curb, meeting a cobble or rolling onto the strip, so a lawn
+gives none. It's also proved that rolling onto one of those from other ground gives its whole jolt,
+forward or backward, unless the bicycle crashes in that tick or is folding into luggage. That jolt
+is in proportion to the speed, up to a jolt of 40, and a curb's is a 25th of it. The proportion is
+proved for speeds up to 1,000, where a burst reaches 960. Finding the ground under the wheel, how
+hard cobbles and the strip jolt, that each further tile of cobbles jolts again, and the needle, are
+only tested.
 
 **A square hit on anything solid is one crash, and its speed decides the jolt.** That's 11 at 408,
 18 at 553 and 25 at 700, whatever shape the bicycle is in and wherever the ride began. A hit counts
 as square within 0.1 radians, and so does jamming between two things, such as the door's jambs.
-Further off square the jolt is softer, and soon there's none. The trailing half of a hinged frame
-swings aside, so a hit on that doesn't count as square. A hit's speed is the one that its tick began
-with. It's proved that nothing slower than 400 is a crash, that a crash leaves a speed of 180 at
-most, and that it spoils an ideal fold for as long as every latch stays open. That a fast hit does
-crash, how hard it jolts, and that a scrape doesn't, are only tested.
+Further off square the jolt is never harder, and it fades to none. The trailing half of a hinged
+frame swings aside, so a hit on that doesn't count as square. A hit's speed is the one that its tick
+began with. It's proved that nothing slower than 400 is a crash, that a crash leaves a speed of 180
+at most, and that it spoils an ideal fold for as long as every latch stays open. That a fast hit
+does crash, how hard it jolts, and that a scrape doesn't, are only tested.
 
 **Each latch is always open or shut.** Its type has no other case. It's proved that nothing is
-folded while its latch is shut, that the stem and the seat never shut again, and that the frame does
-so only in a burst. That a burst does pull it straight is only tested.
+folded while its latch is shut, that it takes all three open to fold into luggage, and that the stem
+and the seat never shut again. The frame shuts only in a burst, and is rattling again as soon as a
+burst has it straight. From any bend up to a full fold, each tick of a burst is proved to pull it
+straighter, before the walls have their say. That an open latch lets its part fold, that luggage
+doesn't form in an alley, and how each shape handles, are only tested.
 
 **The drawn shape is the shape that collides.** The bicycle and its rider are one list of rounded
 rods, which both the picture and the walls use. Shadows, sparks and the arrow on the ground aren't
-part of it. Every move is checked for overlaps and refused if it has one, and it's proved that no
-ride gets round that check. The check's geometry is only tested, against a slow version. So is the
-picture, by reading the outlines back from the page during a ride.
+part of it. Every move is checked for overlaps and refused if it has one. It's proved that no ride
+gets round that check, that it tries every part against every solid within reach, and that the hinge
+moves at most 16 in a tick, where the train's wall is 44 thick. Whether a rod overlaps a solid is
+only tested, against a slow version, and so is that no part sticks out of reach. Nothing checks the
+ground that a wheel swings over within one tick.
+
+The picture is only tested. The outlines are read back from the page through a whole ride, with the
+frame straight, bent and folded up, and the stem and the seat up, falling and down. Solids are read
+back on every day, and the parts' places are measured on Chromium's screen. No test would notice a
+style sheet that changed an outline's thickness.
 
 **Boarding is decided by whether that shape fits the door.** It's proved that a ride counts as
 boarded exactly when every part is past the inside of the train's wall, whatever the latches say,
-and that a finished ride never changes. It's also proved that the rule for the train's leaving never
-lets it go early without the rider, or with a part across the platform's edge. That the door is the
-only way in, and lets through a bicycle that's a little narrower than it but not one that's a little
-wider, is only tested.
+and that a finished ride never changes. It's also proved that the rule for the train's leaving lets
+it go exactly when the rider is aboard, or time is up and no part is across the platform's edge.
+That the page follows that rule, that the door is the only way in, and that it lets through a
+bicycle that's a little narrower than it but not one that's a little wider, are only tested.
 
-**A star is never lost.** It's proved that entering a ride in the logbook keeps every star, adds
-just those that the ride earned, and leaves the other days alone. Saving the logbook is only tested.
+**An ideal fold is aboard, completely folded, within two seconds and with no crash.** It's proved
+that a fold is ideal exactly then, where two seconds are 240 ticks, and that those are counted one
+by one from the tick in which the last latch lets go. A crash in that very tick spoils it too.
 
-The tests also show that no straight bicycle fits across an alley's corner, that every way to a
-train goes through an alley, and that all three stars can be won on every day. The days' time limits
-were set from the rides of computer pilots, and the sounds were tested but not listened to.
+**A star is never lost.** It's proved that each star is given for just what it asks, and that
+entering a ride in the logbook keeps every star and the best time, adds just the stars that the ride
+earned, and leaves the other days alone. The compiler checks that the page saves nothing but by
+entering a ride or muting. That a ride is entered under its own day and saved as it ends, beside
+whatever another tab has saved, is only tested. A saved logbook that can't be read counts as empty.
+
+It's proved that the door gets narrower each day. The tests also show that every way to a train has
+to turn inside an alley, that no straight bicycle fits across an alley's corner or crossroads, and
+that all three stars can be won on every day. The days' time limits were set from the rides of
+computer pilots, and the sounds were tested but not listened to.
 
 ## The code
 
 Everything is in site/src.
 
-- rules/ has no vars or views. Start with latch.stet, bike.stet and ride.stet.
+- rules/ has no vars or views. Start with latch.stet, bike.stet and ride.stet. watcher.stet is
+  only there to be proved.
 - maps/ has a text file for each day, in the tiles of rules/tiles.stet.
 - game.stet has the state and the loop, and the files beside it have the input, sound and saving.
 - scene/ draws the town, and panels/ draws what's on top of it.
