@@ -37,10 +37,16 @@ spec fn is_folded_like(bike: Bike, other: Bike, is_hinged: Bool) -> Bool {
     and (identical(bike.bend, other.bend) or (is_hinged and not bike.is_tucking()))
 }
 
-// The train's wall is 44 thick, so a move this short can't take the hinge from one side to the
-// other.
+// Nothing solid is less than 32 thick, so a move this short can't take any part from one side of
+// it to the other.
 pub spec fn is_short_move(from: Bike, to: Bike) -> Bool {
-  identical(to, from) or (to.hinge - from.hinge).length() <= 16.0
+  (before, after) = (from.parts(), to.parts())
+  identical(to, from)
+    or ((to.hinge - from.hinge).length() <= 16.0
+      and every i in 0..before.size {
+        (after[i].capsule.from - before[i].capsule.from).length() <= 32.0
+          and (after[i].capsule.to - before[i].capsule.to).length() <= 32.0
+      })
 }
 
 // Makes as much of the wanted move as the solids allow.
