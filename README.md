@@ -82,10 +82,11 @@ doesn't form in an alley, and how each shape handles, are only tested.
 **The drawn shape is the shape that collides.** The bicycle and its rider are one list of rounded
 rods, which both the picture and the walls use. Shadows, sparks and the arrow on the ground aren't
 part of it. Every move is checked for overlaps and refused if it has one. It's proved that no ride
-gets round that check, that it tries every part against every solid within reach, and that the hinge
-moves at most 16 in a tick, where the train's wall is 44 thick. Whether a rod overlaps a solid is
-only tested, against a slow version, and so is that no part sticks out of reach. Nothing checks the
-ground that a wheel swings over within one tick.
+gets round that check, that it tries every part against every solid within reach, and that in a tick
+the hinge moves at most 16 and each end of every part at most 32. That's too short to get through
+anything, though a part can clip a corner between two ticks. Whether a rod overlaps a solid is only
+tested, against a slow version. So is that no part sticks out of reach, that nothing solid is less
+than 32 thick, and that no move is refused in the open.
 
 The picture is only tested. The outlines are read back from the page through a whole ride, with the
 frame straight, bent and folded up, and the stem and the seat up, falling and down. Solids are read

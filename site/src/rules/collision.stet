@@ -4,8 +4,9 @@ import ./geometry { Contact, Solid, around }
 import ./handling { Motion, Stance }
 import ./vector { Vector, approach, direction }
 
-// No tick moves the hinge further than this, so it can't jump a wall.
+// No tick moves the hinge, or the end of any part, further than these. So none can jump a solid.
 pub const longest_move = 16.0
+const longest_swing = 32.0
 
 const most_nudges = 14
 const shoving_speed = 180.0
@@ -42,11 +43,10 @@ spec fn is_folded_like(bike: Bike, other: Bike, is_hinged: Bool) -> Bool {
 pub spec fn is_short_move(from: Bike, to: Bike) -> Bool {
   (before, after) = (from.parts(), to.parts())
   identical(to, from)
-    or ((to.hinge - from.hinge).length() <= 16.0
-      and every i in 0..before.size {
-        (after[i].capsule.from - before[i].capsule.from).length() <= 32.0
-          and (after[i].capsule.to - before[i].capsule.to).length() <= 32.0
-      })
+    or ((to.hinge - from.hinge).length() <= 16.0 and every i in 0..before.size {
+      (after[i].capsule.from - before[i].capsule.from).length() <= 32.0
+        and (after[i].capsule.to - before[i].capsule.to).length() <= 32.0
+    })
 }
 
 // Makes as much of the wanted move as the solids allow.
@@ -177,12 +177,23 @@ fn find_room(from: Bike, wanted: Bike, is_hinged: Bool, solids: [Solid]) -> Bike
     Bike { ..wanted, hinge: from.hinge },
   ] {
     bike = nudged_out(attempt, is_hinged, nearby)
-    if (bike.hinge - from.hinge).length() <= longest_move and bike.is_clear_of(solids) {
-      return bike
-    }
+    if is_within_one_move(from, bike) and bike.is_clear_of(solids) { return bike }
   }
 
   from
+}
+
+// Being clear isn't enough, since a part that's past the middle of a post is nudged out behind it.
+fn is_within_one_move(from: Bike, to: Bike) -> Bool {
+  moved = to.parts()
+  for i, part in from.parts() {
+    (was, now) = (part.capsule, moved[i].capsule)
+    is_near = (now.from - was.from).length() <= longest_swing
+      and (now.to - was.to).length() <= longest_swing
+    if not is_near { return false }
+  }
+
+  (to.hinge - from.hinge).length() <= longest_move
 }
 
 fn within_a_move(bike: Bike, solids: [Solid]) -> List<Solid> {

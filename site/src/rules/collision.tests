@@ -79,3 +79,27 @@ test "a hinged frame takes an alley's corner early or late, and a straight one n
     }
   }
 }
+
+// Each move lasts for up to half a second, in a stance that needn't follow from the one before.
+type Moves = List<(Stance, i8, Bool, u8)> where it.size <= 8
+
+test "in the open, no move is too long to be made in full" (speed: u8, moves: Moves) {
+  undone = Latches { frame: :open, stem: :open, seat: :open }
+  bike = Bike { hinge: Vector {}, rear_angle: 0.0 }
+  var motion = Motion { bike, course: 0.0, speed: 960.0 - F64(speed) }
+  for (chosen, steer, brake, length) in moves {
+    for _ in 0..length / 4 {
+      // A bicycle that has begun to fold up can only go on folding, or be pulled out by a burst.
+      stance = if motion.bike.tuck() > 0.0 and chosen != :bursting {
+        Stance.luggage
+      } else {
+        chosen
+      }
+
+      wanted =
+        motion.next(Controls { steer: F64(steer), pedal: true, brake }, undone, stance, :road)
+      motion = land(motion, wanted, stance, []).motion
+      expect motion.bike == wanted.bike and motion.course == wanted.course
+    }
+  }
+}

@@ -31,6 +31,9 @@ pub table Stance | top_speed: F64 | push: F64 | drag: F64 {
 const braking = 1300.0
 const backing_speed = 200.0
 
+// In radians a tick. Any faster, and a wheel would move further than collision.stet allows.
+const fastest_swing = 0.1
+
 // Left to itself, a loose frame settles with the front half this far off course, and the rear half
 // further still, so that the whole bicycle goes along sideways.
 const front_crab = 0.12
@@ -165,5 +168,5 @@ fn crabbed(bike: Bike, course: F64, steer: F64) -> Bike {
 }
 
 fn eased(angle: F64, target: F64, rate: F64) -> F64 {
-  angle + turn_between(angle, target) * rate * tick
+  angle + (turn_between(angle, target) * rate * tick).clamp(-fastest_swing, fastest_swing)
 }
