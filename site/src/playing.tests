@@ -40,6 +40,13 @@ fn course(tab: BrowserTab) -> F64 {
   numbers_in(tab.attribute(css(".heading"), "transform"))[2].to_radians()
 }
 
+// Where a place in the town is drawn, in pixels from the window's top left corner.
+pub fn on_screen(tab: BrowserTab, window: Vector, place: Vector) -> Vector {
+  camera = numbers_in(tab.attribute(css(".stage > g"), "transform"))
+  scale = camera[0] * min(window.x, window.y) / 1000.0
+  window / 2.0 + (place + point(camera[1], camera[2])) * scale
+}
+
 // The outline of a part, or the paint inside it, as it's drawn.
 pub fn drawn_part(tab: BrowserTab, index: Int, layer: Str = "part") -> Capsule {
   target = css(".bicycle > :nth-child({index + 1} of .{layer})")

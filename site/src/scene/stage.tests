@@ -1,9 +1,10 @@
 import test_tabs { BrowserTab, css, wait }
-import ../playing { Silence, ready_for }
+import ../playing { Silence, follow_route, hinge, lamp, on_screen, ready_for }
 import ../rules/days { Day }
 import ../rules/geometry { Bounds, around }
 import ../rules/tiles { Ground }
 import ../rules/town { center_of }
+import ../rules/vector { point }
 import ../sound { Speaker }
 
 with test_tabs, Speaker = Silence {}
@@ -72,5 +73,23 @@ test "roads, cobbles, lawns and the yellow strip are drawn over just their own t
         expect is_drawn == (town.tile(column, row).ground == ground)
       }
     }
+  }
+}
+
+// On a phone that's held sideways, the advice and the gauges cover the bottom 105 pixels.
+test "a rider who stops to line up with the door isn't hidden behind the gauges" {
+  set_time_limit(240s)
+  tab = ready_for("Ride Monday")
+  tab.resize(800, 370)
+  follow_route(tab, Day.monday.route(), () => hinge(tab).y < 600.0)
+  tab.press("p")
+  tab.press("p")
+  tab.key_down("down")
+  wait(400ms)
+  tab.key_up("down")
+  wait(2s)
+  expect 400.0 < hinge(tab).y < 550.0
+  for name in ["frame", "stem", "seat"] {
+    expect 0.0 < on_screen(tab, point(800.0, 370.0), lamp(tab, name)).y < 370.0 - 105.0
   }
 }
