@@ -1,5 +1,8 @@
 import test_tabs { BrowserTab, css, open_blank_tab, wait }
 import ../playing { hinge }
+import ../rules/advice { Advice }
+import ../rules/camera { dashboard_depth }
+import ../rules/vector { point }
 
 with test_tabs
 
@@ -48,5 +51,22 @@ test "nothing on the dashboard overlaps or leaves a phone's screen, either way u
     }
 
     tab.close()
+  }
+}
+
+// The thumb pads make the dashboard deepest, and the sizes are at the edges of its layouts.
+test "the dashboard covers no more than the camera allows for" {
+  set_time_limit(120s)
+  tab = phone(390, 800)
+  tab.finger_down("Pedal", 10.0, 10.0)
+  wait(3200ms)
+  tab.finger_up()
+  expect tab.texts(css(".coach")) == [Advice.hinged.text]
+  for (width, height) in [
+    (320, 568), (768, 1024), (568, 320), (701, 400), (701, 520), (1280, 650),
+  ] {
+    tab.resize(width, height)
+    clear = F64(height) - dashboard_depth(point(F64(width), F64(height)))
+    expect tab.bounding_boxes(css(".coach, .gauges, .pad")).all(box => box.y >= clear)
   }
 }

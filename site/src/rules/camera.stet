@@ -44,6 +44,11 @@ pub fn Camera.beside_title(self, window: Vector) -> Camera {
   Camera { ..self, center: @center + shift }
 }
 
+// The most that the advice, the gauges and the thumb pads cover of a window's bottom, in pixels.
+pub fn dashboard_depth(window: Vector) -> F64 {
+  if window.x <= window.y { 280.0 } else if window.x <= 700.0 { 170.0 } else { 130.0 }
+}
+
 // The dashboard covers the bottom of the window, and is deeper in a tall one.
 pub fn Camera.above_dashboard(self, window: Vector) -> Camera {
   pixels = if window.x > window.y { 40.0 } else { 95.0 }

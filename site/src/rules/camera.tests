@@ -15,6 +15,51 @@ test "the whole bicycle stays in the picture, even in a burst" {
   }
 }
 
+// Whether every part is in the window and above the dashboard.
+fn is_in_plain_view(ride: Ride, camera: Camera, window: Vector) -> Bool {
+  shown = camera.above_dashboard(window)
+  scale = min(window.x, window.y) / shown.span
+  ride.motion.bike.parts().all(part => {
+    box = part.capsule.bounds()
+    top_left = window / 2.0 + (point(box.left, box.top) - shown.center) * scale
+    bottom_right = top_left + point(box.width(), box.height()) * scale
+    top_left.x >= 0.0
+      and top_left.y >= 0.0
+      and bottom_right.x <= window.x
+      and bottom_right.y <= window.y - dashboard_depth(window)
+  })
+}
+
+// From the smallest phone to a large monitor, either way up.
+type LongSide = Int where 568 <= it <= 2560
+type ShortSide = Int where 320 <= it <= 1440
+type Row = Int where 2 <= it <= 16
+
+// Each move holds the steering, the pedals, the brake and the burst for half a second.
+type Moves = List<(i8, Bool, Bool, Bool)> where it.size <= 6
+
+test "however it's ridden and in any window, all of the bicycle can be seen" (
+  long: LongSide,
+  short: ShortSide,
+  is_upright: Bool,
+  row: Row,
+  off_center: i8,
+  moves: Moves,
+) {
+  set_time_limit(120s)
+  window = if is_upright { point(F64(short), F64(long)) } else { point(F64(long), F64(short)) }
+  var ride = at_row(row, 80.0, (30, 60, 90), off_center: 2.5 * F64(off_center))
+  var camera = Camera.on(ride)
+  expect is_in_plain_view(ride, camera, window)
+  for (steer, pedal, brake, burst) in moves {
+    for _ in 0..60 {
+      ride.step(Controls { steer: F64(steer), pedal, brake, burst })
+      camera.follow(ride, tick)
+      expect is_in_plain_view(ride, camera, window)
+    }
+  }
+}
+
 test "the sight covers all that a wide window shows" {
   sight = Camera { center: point(119.0, -119.0), span: 1300.0 }.sight(point(2000.0, 1000.0))
   expect sight.left <= 119.0 - 1300.0 and sight.right >= 119.0 + 1300.0
