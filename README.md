@@ -93,6 +93,9 @@ frame straight, bent and folded up, and the stem and the seat up, falling and do
 back on every day, and the parts' places are measured on Chromium's screen. No test would notice a
 style sheet that changed an outline's thickness.
 
+The camera leads the bicycle and closes in on the door, but keeps all of the bicycle on the screen
+and above the gauges. That's only tested, in windows from 568 by 320 up, at the usual text size.
+
 **Boarding is decided by whether that shape fits the door.** It's proved that a ride counts as
 boarded exactly when every part is past the inside of the train's wall, whatever the latches say,
 and that a finished ride never changes. It's also proved that the rule for the train's leaving lets

@@ -1,4 +1,5 @@
 // Where the picture looks. It leads the bicycle, and closes in on the train's door.
+import ./bike { reach }
 import ./geometry { Bounds }
 import ./ride { Ride }
 import ./vector { Vector, direction, point }
@@ -49,11 +50,16 @@ pub fn dashboard_depth(window: Vector) -> F64 {
   if window.x <= window.y { 280.0 } else if window.x <= 700.0 { 170.0 } else { 130.0 }
 }
 
-// The dashboard covers the bottom of the window, and is deeper in a tall one.
-pub fn Camera.above_dashboard(self, window: Vector) -> Camera {
-  pixels = if window.x > window.y { 40.0 } else { 95.0 }
-  shift = extent(window, @span).y * pixels / max(window.y, 1.0)
-  Camera { ..self, center: @center + point(0.0, shift) }
+// The dashboard covers the bottom of the window, and is deeper in a tall one. However much the
+// camera would like to see the door or the way ahead, it keeps the whole bicycle in view.
+pub fn Camera.above_dashboard(self, window: Vector, hinge: Vector) -> Camera {
+  pixel = extent(window, @span).y / max(window.y, 1.0)
+  shift = pixel * (if window.x > window.y { 40.0 } else { 95.0 })
+  covered = pixel * dashboard_depth(window)
+  slack = extent(window, @span) / 2.0 - point(reach, reach)
+  x = min(max(@center.x, hinge.x - slack.x), hinge.x + slack.x)
+  y = min(max(@center.y + shift, hinge.y - slack.y + covered), hinge.y + slack.y)
+  Camera { ..self, center: point(x, y) }
 }
 
 // All that a window of this size can show. It moves in jumps, so it seldom changes.

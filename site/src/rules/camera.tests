@@ -17,7 +17,7 @@ test "the whole bicycle stays in the picture, even in a burst" {
 
 // Whether every part is in the window and above the dashboard.
 fn is_in_plain_view(ride: Ride, camera: Camera, window: Vector) -> Bool {
-  shown = camera.above_dashboard(window)
+  shown = camera.above_dashboard(window, ride.motion.bike.hinge)
   scale = min(window.x, window.y) / shown.span
   ride.motion.bike.parts().all(part => {
     box = part.capsule.bounds()

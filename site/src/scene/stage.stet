@@ -23,7 +23,7 @@ live window = point(F64(@window_size.0), F64(@window_size.1))
 live camera = if game.phase == :title {
   game.camera.beside_title(@window)
 } else {
-  game.camera.above_dashboard(@window)
+  game.camera.above_dashboard(@window, game.ride.motion.bike.hinge)
 }
 
 live in_sight = @camera.sight(@window)
