@@ -83,3 +83,10 @@ test "a logbook that can't be read counts as empty" {
   tab = with_saved(`{"days": {"monday": {"ticks_to_spare": -5}}}`)
   expect stars(tab, "monday") == "0 of 3 stars" and tab.is_visible("Ride Monday")
 }
+
+// Monday's second star takes 27 seconds, which is 3,240 ticks.
+test "a time that's just short of the second star isn't shown as enough for it" {
+  tab = with_saved(`{"days": {"monday": {"ticks_to_spare": 3239, "is_ideal": false}}}`)
+  expect stars(tab, "monday") == "1 of 3 stars"
+  expect tab.texts(css(".day-monday small")) == ["26.9 s spare"]
+}
