@@ -54,9 +54,16 @@ pub fn advice_for(ride: Ride) -> Advice {
   if frame.is_rattling() { :rattling } else { :follow }
 }
 
-// Ticks as seconds, rounded up to a tenth, so that a clock shows 0.0 only when time has run out.
+// The tenths of a second that are shown for a time.
+pub fn tenths_shown(ticks: Int) -> Int {
+  // A clock shows 0.0 only when time has run out, and is never out by as much as a tenth.
+  claim if ticks >= 0 { (result == 0) == (ticks == 0) and (result * 12 - ticks).abs() < 12 }
+
+  (ticks * 10).ceil_div(ticks_per_second)
+}
+
 pub fn seconds_text(ticks: Int) -> Text {
-  tenths = (ticks * 10).ceil_div(ticks_per_second)
+  tenths = tenths_shown(ticks)
   "{tenths / 10}.{tenths % 10}"
 }
 

@@ -1,5 +1,6 @@
 // The stars that a ride earns, and the best of each day.
 import json { Json }
+import ./advice { tenths_shown }
 import ./days { Day }
 import ./latch { ticks_per_second }
 import ./ride { Ride }
@@ -33,6 +34,11 @@ pub fn has_star(day: Day, caught: Catch?, star: Star) -> Bool {
     :brisk => best.ticks_to_spare >= Int(day.brisk) * ticks_per_second
     :ideal => best.is_ideal
   }
+}
+
+// The second star is won exactly when the time that the player is shown is enough for it.
+pub proof fn shown_time_decides_star(day: Day, caught: Catch) {
+  claim has_star(day, caught, :brisk) == (tenths_shown(caught.ticks_to_spare) >= 10 * day.brisk)
 }
 
 // The keys are the days' names.
