@@ -107,7 +107,8 @@ bicycle that's a little narrower than it but not one that's a little wider, are 
 that a fold is ideal exactly then, where two seconds are 240 ticks, and that those are counted one
 by one from the tick in which the last latch lets go. A crash in that very tick spoils it too.
 
-**A star is never lost.** It's proved that each star is given for just what it asks, and that
+**A star is never lost.** It's proved that each star is given for just what it asks, that the time
+to spare is rounded to a figure that's enough for the second star exactly when that's won, and that
 entering a ride in the logbook keeps every star and the best time, adds just the stars that the ride
 earned, and leaves the other days alone. The compiler checks that the page saves nothing but by
 entering a ride or muting. That a ride is entered under its own day and saved as it ends, beside

@@ -64,7 +64,7 @@ test "the timetable shows each day's own stars, and any day can be ridden" {
       + `"friday": {"ticks_to_spare": 2880, "is_ideal": false}}}`
   )
   expect stars(tab, "monday") == "1 of 3 stars" and stars(tab, "friday") == "2 of 3 stars"
-  expect tab.texts(css(".day-monday small, .day-friday small")) == ["10.1 s spare", "24.0 s spare"]
+  expect tab.texts(css(".day-monday small, .day-friday small")) == ["10.0 s spare", "24.0 s spare"]
   tab.click(css(".day-thursday"))
   expect tab.texts(role(:heading)) == ["Thursday: The Towpath"]
   expect tab.texts(css(".clock, .fit small")) == ["55.0", "door is 76"]

@@ -54,12 +54,14 @@ pub fn advice_for(ride: Ride) -> Advice {
   if frame.is_rattling() { :rattling } else { :follow }
 }
 
-// The tenths of a second that are shown for a time.
+// The tenths of a second that are shown for a time. They're rounded down, as a star's seconds are.
 pub fn tenths_shown(ticks: Int) -> Int {
   // A clock shows 0.0 only when time has run out, and is never out by as much as a tenth.
-  claim if ticks >= 0 { (result == 0) == (ticks == 0) and (result * 12 - ticks).abs() < 12 }
+  claim if ticks >= 0 {
+    (result == 0) == (ticks == 0) and (result * 12 - ticks).abs() < 12
+  }
 
-  (ticks * 10).ceil_div(ticks_per_second)
+  if ticks == 0 { 0 } else { max(ticks / (ticks_per_second / 10), 1) }
 }
 
 pub fn seconds_text(ticks: Int) -> Text {
