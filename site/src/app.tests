@@ -201,3 +201,12 @@ test "a crash is called out once, with its jolt" {
   wait(7300ms)
   expect tab.texts(css(".callout.bang")) == ["Bonk! 15"]
 }
+
+test "holding Escape down leaves the ride paused" {
+  tab = ready_for("Ride Monday")
+  tab.key_down("up")
+  wait(500ms)
+  tab.key_down("escape")
+  tab.key_repeat("escape")
+  expect tab.count(role(:dialog)) == 1
+}
