@@ -1,4 +1,4 @@
-import test_tabs { becomes_true, css, open_tab, role, wait }
+import test_tabs { BrowserTab, becomes_true, css, open_tab, role, wait }
 import ./playing { Silence, drawn_part, follow_route, hinge, ready_for }
 import ./rules/handling { Controls }
 import ./rules/days { Day }
@@ -209,4 +209,35 @@ test "holding Escape down leaves the ride paused" {
   tab.key_down("escape")
   tab.key_repeat("escape")
   expect tab.count(role(:dialog)) == 1
+}
+
+// All that a key can switch.
+fn switches(tab: BrowserTab) -> (Int, Int, Text?) {
+  muted = if tab.count(css(".buttons")) == 0 {
+    none
+  } else {
+    tab.attribute(css(".buttons [aria-pressed]"), "aria-pressed")
+  }
+
+  (tab.count(role(:dialog)), tab.count(css(".title")), muted)
+}
+
+test "a key that's held down does no more than one that's pressed, wherever the focus is" {
+  set_time_limit(120s)
+  tab = ready_for("Ride Monday")
+  match each("ride", "pause button", "mute button", "dialog", "dialog from its button") {
+    "pause button" => tab.focus("Pause")
+    "mute button" => tab.focus("Mute")
+    "dialog" => tab.press("p")
+    "dialog from its button" => tab.click("Pause")
+    else => {}
+  }
+
+  key = each("escape", "enter", "space", "p", "r", "m")
+  tab.key_down(key)
+  pressed = switches(tab)
+  for _ in 0..2 {
+    tab.key_repeat(key)
+    expect switches(tab) == pressed
+  }
 }
