@@ -25,6 +25,9 @@ pub fn press(event: KeyEvent) {
     // A Space that's still held from the ride mustn't press the button that appears after it.
     if game.is_playing or event.repeat { event.prevent_default() }
     game.hold(event.code, control)
+  } else if event.key == "Escape" and event.repeat {
+    // A repeat would close the dialog that the first press has just opened.
+    event.prevent_default()
   } else if event.key == "Escape" and game.is_playing {
     event.prevent_default()
     game.pause()
