@@ -3,6 +3,7 @@ import ./days { Day }
 import ./handling { Controls }
 import ./pilot { Pilot }
 import ./runway { at_row, pedaling, ridden }
+import ./town { center_of }
 
 test "the jolt that's foretold is the one that comes" {
   var ride = at_row(17, 96.0, (100, 100, 100)), foretold = List<(Text, Int)>()
@@ -53,4 +54,42 @@ test "a rider who straightens up in an alley is told how to get out, and it work
 
   while ride.outcome() == :riding { ride.step(pilot.controls(ride)) }
   expect ride.outcome() == :boarded
+}
+
+// Rides as the pilot does as far as a place in an alley, and bursts there.
+fn burst_in_alley(day: Day, is_far_enough: fn(Ride) -> Bool) -> Ride {
+  var ride = day.ride(), pilot = Pilot { route: day.route(), is_hurried: true }
+  while not is_far_enough(ride) {
+    if ride.outcome() != :riding { panic("the pilot never got there") }
+    ride.step(pilot.controls(ride))
+  }
+
+  ridden(ridden(ride, Controls { burst: true }, 1), Controls {}, 95)
+}
+
+// Backs up and charges a few times, and steers or bursts only if the advice says to.
+fn is_freed_by_advice(start: Ride, side: F64) -> Bool {
+  words = advice_for(start).text
+  charge = Controls {
+    pedal: true,
+    steer: if words.contains("steer") { side } else { 0.0 },
+    burst: words.contains("burst"),
+  }
+
+  var ride = copy start
+  for _ in 0..5 {
+    for tick in 0..300 {
+      ride.step(if tick < 180 { Controls { brake: true } } else { charge })
+      if advice_for(ride) != :wedged { return true }
+    }
+  }
+
+  false
+}
+
+// This stretch is three tiles long, which leaves a straight bicycle a run-up of 62.
+test "the advice gets a straight bicycle out of a short stretch of Thursday's towpath" {
+  ride = burst_in_alley(:thursday, it => (it.motion.bike.hinge - center_of(10, 15)).length() < 40.0)
+  expect advice_for(ride) == :wedged
+  expect is_freed_by_advice(ride, each(-1.0, 1.0))
 }
