@@ -56,14 +56,7 @@ test "a rider who straightens up in an alley is told how to get out, and it work
   expect ride.outcome() == :boarded
 }
 
-// Rides as the pilot does as far as a place in an alley, and bursts there.
-fn burst_in_alley(day: Day, is_far_enough: fn(Ride) -> Bool) -> Ride {
-  var ride = day.ride(), pilot = Pilot { route: day.route(), is_hurried: true }
-  while not is_far_enough(ride) {
-    if ride.outcome() != :riding { panic("the pilot never got there") }
-    ride.step(pilot.controls(ride))
-  }
-
+fn after_burst(ride: Ride) -> Ride {
   ridden(ridden(ride, Controls { burst: true }, 1), Controls {}, 95)
 }
 
@@ -89,7 +82,29 @@ fn is_freed_by_advice(start: Ride, side: F64) -> Bool {
 
 // This stretch is three tiles long, which leaves a straight bicycle a run-up of 62.
 test "the advice gets a straight bicycle out of a short stretch of Thursday's towpath" {
-  ride = burst_in_alley(:thursday, it => (it.motion.bike.hinge - center_of(10, 15)).length() < 40.0)
+  var ride = Day.thursday.ride(), pilot = Pilot { route: Day.thursday.route(), is_hurried: true }
+  while (ride.motion.bike.hinge - center_of(10, 15)).length() > 40.0 {
+    expect ride.outcome() == :riding
+    ride.step(pilot.controls(ride))
+  }
+
+  ride = after_burst(ride)
   expect advice_for(ride) == :wedged
   expect is_freed_by_advice(ride, each(-1.0, 1.0))
+}
+
+test "wherever a burst leaves a straight bicycle in an alley, the advice gets it out" {
+  set_time_limit(120s)
+  day = each(Day.all)
+  var ride = day.ride(), pilot = Pilot { route: day.route(), is_hurried: true }, times_wedged = 0
+  while ride.outcome() == :riding {
+    ride.step(pilot.controls(ride))
+    if ride.ticks_left % 24 != 0 or not ride.town.is_alley(ride.motion.bike.hinge) { continue }
+    straightened = after_burst(ride)
+    if advice_for(straightened) != :wedged { continue }
+    times_wedged += 1
+    expect is_freed_by_advice(straightened, -1.0) and is_freed_by_advice(straightened, 1.0)
+  }
+
+  expect times_wedged > 0
 }
