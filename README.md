@@ -30,7 +30,8 @@ it's going, forward or backward. Luggage has its front wheel up, so only a crash
 gauges show each latch's hold, with a needle for the next bump in the way that it's rolling.
 
 A crash takes a speed of 400, where a straight bicycle's top speed is 700, so a slow bump doesn't
-jolt. Nor does scraping along a wall, glancing off one or pressing on against one.
+jolt. Nor does scraping along a wall, glancing off one or pressing on against one. A straight bicycle
+that's stuck in an alley needs a crash to open its frame, so back up, then steer and burst at a wall.
 
 | When this is open | |
 |-|-|

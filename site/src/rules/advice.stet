@@ -35,7 +35,7 @@ pub table Advice | text: Str {
   follow         | "Follow the pink dots. The faster you take a curb, the harder it jolts."
   rattling       | "The frame is rattling. A jolt that beats its hold will open it."
   hinged         | "Hinged! Slow and sideways, but it turns on a coin. A burst pulls it straight."
-  wedged         | "A straight bike can't turn in here. Back up, and jolt the frame on a curb or a wall."
+  wedged         | "A straight bike can't turn in here. Back up, then steer and burst at a wall."
   luggage        | "It has folded early. A burst will pull it back into a bicycle."
   approach       | "Line up with the door, and hit the yellow strip fast enough to open every latch."
   slide          | "Steer it in!"
