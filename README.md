@@ -91,8 +91,8 @@ than 32 thick, and that no move is refused in the open.
 
 The picture is only tested. The outlines are read back from the page through a whole ride, with the
 frame straight, bent and folded up, and the stem and the seat up, falling and down. Solids are read
-back on every day, and the parts' places are measured on Chromium's screen. No test would notice a
-style sheet that changed an outline's thickness.
+back on every day. On Chromium's screen, the parts' places are measured, and so are the edges of the
+wheels, the bag, the rider and a car.
 
 The camera leads the bicycle and closes in on the door, but keeps all of the bicycle on the screen
 and above the gauges. That's only tested, in windows from 568 by 320 up, at the usual text size.

@@ -1,7 +1,7 @@
 import test_tabs { BrowserTab, css, open_tab, wait }
 import ../playing { Silence, drawn_part, hinge, lamp, ready_for }
 import ../rules/days { Day }
-import ../rules/geometry { Bounds, Solid, around }
+import ../rules/geometry { Bounds, Capsule, Solid, around }
 import ../rules/pilot { Pilot }
 import ../rules/ride { Ride }
 import ../rules/tiles { Tile }
@@ -130,4 +130,49 @@ test "on the screen, the bicycle has the town's scale and stands where it collid
     expect (point(604.0, 3124.0) + on_screen / scale - part.capsule.bounds().center()).length()
       < 0.5
   }
+}
+
+// Fails unless the target is what's on top at a place. `corner` is the top left of its box.
+fn point_at_place(tab: BrowserTab, target: Str, corner: Vector, place: Vector) {
+  tab.point_at(css(target), 2.0 * (place.x - corner.x), 2.0 * (place.y - corner.y))
+}
+
+fn is_near(capsule: Capsule, place: Vector) -> Bool {
+  (capsule.nearest_to(place) - place).length() < capsule.radius + 0.9
+}
+
+fn shadow_of(capsule: Capsule) -> Capsule {
+  fall = point(9.0, 10.0)
+  Capsule { from: capsule.from + fall, to: capsule.to + fall, radius: 10.0 }
+}
+
+// A box leaves its stroke out, so this feels for each edge with the pointer: just inside it is the
+// outline, and just outside is the road. In this window, a unit is two pixels.
+test "on the screen, outlines are just as thick as what collides" {
+  set_time_limit(120s)
+  tab = open_tab("/")
+  tab.set_frame_rate(1)
+  tab.resize(2600, 2600)
+  (road, road_corner, down) = (".ground-road[x='-0.5']", point(-0.5, 2879.5), point(0.0, 1.0))
+
+  // Shadows fall down the screen, so it's the top edges that are felt for.
+  parts = Day.monday.ride().motion.bike.parts()
+  var kinds = List<Text>()
+  for i, part in parts {
+    (from, to) = (part.capsule.from, part.capsule.to)
+    for end in [from, to] {
+      edge = end - down * part.capsule.radius
+      is_covered = parts.any(other => other != part and is_near(other.capsule, edge))
+      is_shaded = parts.any(other => is_near(shadow_of(other.capsule), edge - down))
+      if end.y > min(from.y, to.y) or is_covered or is_shaded { continue }
+      corner = point(min(from.x, to.x), end.y)
+      point_at_place(tab, ".bicycle > :nth-child({i + 1} of .part)", corner, edge + down)
+      point_at_place(tab, road, road_corner, edge - down)
+      kinds.push(part.kind.name)
+    }
+  }
+
+  expect kinds == ["wheel", "wheel", "bag", "body", "body"]
+  point_at_place(tab, ".solid.car[x='604']", point(604.0, 3124.0), point(780.0, 3125.0))
+  point_at_place(tab, road, road_corner, point(780.0, 3123.0))
 }
