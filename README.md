@@ -59,10 +59,10 @@ and that the page runs 120 ticks a second, are only tested.
 comes from the front wheel crossing a curb, meeting a cobble or rolling onto the strip, so a lawn
 gives none. It's also proved that rolling onto one of those from other ground gives its whole jolt,
 forward or backward, unless the bicycle crashes in that tick or is folding into luggage. That jolt
-is in proportion to the speed, up to a jolt of 40, and a curb's is a 25th of it. The proportion is
-proved for speeds up to 1,000, where a burst reaches 960. Finding the ground under the wheel, how
-hard cobbles and the strip jolt, that each further tile of cobbles jolts again, and the needle, are
-only tested.
+is in proportion to the speed, up to a jolt of 40, and a curb's is a 25th of it. No bump is harder
+than that, even from one cobble to the next. The proportion is proved for speeds up to 1,000, where
+a burst reaches 960. Finding the ground under the wheel, how hard cobbles and the strip jolt, that
+cobbles jolt once a tile, that there's no crash without a hit, and the needle, are only tested.
 
 **A square hit on anything solid is one crash, and its speed decides the jolt.** That's 11 at 408,
 18 at 553 and 25 at 700, whatever shape the bicycle is in and wherever the ride began. A hit counts

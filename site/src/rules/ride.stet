@@ -138,6 +138,11 @@ pub fn Ride.step(edit self, controls: Controls) {
     @jolt == jolt_of(@motion.speed, tiles.roughness(left, @ground()))
   }
 
+  // No bump jolts harder than the speed makes it, even from one cobble to the next.
+  claim if was_riding and @jolt > 0 and not @has_crashed {
+    @jolt == jolt_of(@motion.speed, tiles.roughness(left, @ground()))
+  }
+
   // Only the frame's latch ever shuts again, and only in a burst.
   claim if old @latches.frame.is_open() { @latches.frame.is_open() or @legs.is_bursting() }
   claim if old @latches.stem.is_open() { @latches.stem.is_open() }
