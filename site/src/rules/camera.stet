@@ -1,5 +1,6 @@
 // Where the picture looks. It leads the bicycle, and closes in on the train's door.
 import ./bike { reach }
+import ./carriage
 import ./geometry { Bounds }
 import ./ride { Ride }
 import ./vector { Vector, direction, point }
@@ -53,13 +54,20 @@ pub fn dashboard_depth(window: Vector) -> F64 {
 // The dashboard covers the bottom of the window, and is deeper in a tall one. However much the
 // camera would like to see the door or the way ahead, it keeps the whole bicycle in view.
 pub fn Camera.above_dashboard(self, window: Vector, hinge: Vector) -> Camera {
-  pixel = extent(window, @span).y / max(window.y, 1.0)
+  span = max(@span, min(span_to_see_train(window, hinge), street_span))
+  pixel = extent(window, span).y / max(window.y, 1.0)
   shift = pixel * (if window.x > window.y { 40.0 } else { 95.0 })
   covered = pixel * dashboard_depth(window)
-  slack = extent(window, @span) / 2.0 - point(reach, reach)
+  slack = extent(window, span) / 2.0 - point(reach, reach)
   x = min(max(@center.x, hinge.x - slack.x), hinge.x + slack.x)
   y = min(max(@center.y + shift, hinge.y - slack.y + covered), hinge.y + slack.y)
-  Camera { ..self, center: point(x, y) }
+  Camera { center: point(x, y), span }
+}
+
+// The span at which the bicycle and the train's side both fit above the dashboard.
+fn span_to_see_train(window: Vector, hinge: Vector) -> F64 {
+  depth = hinge.y + reach + 1.5 * carriage.wall
+  depth * min(window.x, window.y) / max(window.y - dashboard_depth(window), 1.0)
 }
 
 // All that a window of this size can show. It moves in jumps, so it seldom changes.

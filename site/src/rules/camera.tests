@@ -60,6 +60,13 @@ test "however it's ridden and in any window, all of the bicycle can be seen" (
   }
 }
 
+test "a rider who's lining up sees the door too, even in a short window" {
+  window = each(point(800.0, 370.0), point(1280.0, 650.0), point(360.0, 700.0))
+  ride = at_row(each(2..5), 80.0, (100, 100, 100))
+  shown = Camera.on(ride).above_dashboard(window, ride.motion.bike.hinge)
+  expect shown.center.y - extent(window, shown.span).y / 2.0 <= -44.0
+}
+
 test "the sight covers all that a wide window shows" {
   sight = Camera { center: point(119.0, -119.0), span: 1300.0 }.sight(point(2000.0, 1000.0))
   expect sight.left <= 119.0 - 1300.0 and sight.right >= 119.0 + 1300.0
