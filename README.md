@@ -13,6 +13,21 @@ only been tried in Chromium.
     stet prove          # proves its claims
     stet release        # writes the site to site/dist
 
+## Open questions
+
+The spec doesn't settle these. Each says what the game does today.
+
+- **Should a burst always finish straightening the frame?** A latch that flies open ends the burst
+  there and then, which can leave the frame bent and the rider winded.
+- **Should a jolt that beats a hold always open the latch?** It doesn't until the latch has rattled
+  for half a second, though its gauge already says "about to go!".
+- **Should one damaged entry cost the whole logbook?** It then counts as empty, and the next train
+  that's caught replaces it. The browser keeps the old text, under "logbook.unread".
+- **Which ending is it for luggage that crashed long before the door?** It's "Bundled aboard", with
+  advice about lining up, and not "The bicycle folded early".
+- **What should the jolt gauge show for luggage?** It shows what the next bump would do to a
+  bicycle, though luggage isn't jolted.
+
 ## How to play
 
 | Key | |
@@ -30,8 +45,9 @@ it's going, forward or backward. Luggage has its front wheel up, so only a crash
 gauges show each latch's hold, with a needle for the next bump in the way that it's rolling.
 
 A crash takes a speed of 400, where a straight bicycle's top speed is 700, so a slow bump doesn't
-jolt. Nor does scraping along a wall, glancing off one or pressing on against one. A straight bicycle
-that's stuck in an alley needs a crash to open its frame, so back up, then steer and burst at a wall.
+jolt. Nor does scraping along a wall, glancing off one or pressing on against one. A straight
+bicycle that's stuck in an alley needs a crash to open its frame, so back up, then steer and burst
+at a wall.
 
 | When this is open | |
 |-|-|
