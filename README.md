@@ -13,21 +13,6 @@ only been tried in Chromium.
     stet prove          # proves its claims
     stet release        # writes the site to site/dist
 
-## Open questions
-
-The spec doesn't settle these. Each says what the game does today.
-
-- **Should a burst always finish straightening the frame?** A latch that flies open ends the burst
-  there and then, which can leave the frame bent and the rider winded.
-- **Should a jolt that beats a hold always open the latch?** It doesn't until the latch has rattled
-  for half a second, though its gauge already says "about to go!".
-- **Should one damaged entry cost the whole logbook?** It then counts as empty, and the next train
-  that's caught replaces it. The browser keeps the old text, under "logbook.unread".
-- **Which ending is it for luggage that crashed long before the door?** It's "Bundled aboard", with
-  advice about lining up, and not "The bicycle folded early".
-- **What should the jolt gauge show for luggage?** It shows what the next bump would do to a
-  bicycle, though luggage isn't jolted.
-
 ## How to play
 
 | Key | |
@@ -67,9 +52,10 @@ keeps your stars and best times.
 **A latch opens only when a jolt beats its remaining hold, and it rattles beforehand.** This is
 proved for every tick of a ride, and again for whole rides on any day, by a watcher that keeps its
 own count. A latch rattles once its hold is below the hardest possible jolt, and opens exactly when
-a jolt is greater than its hold and it has rattled for half a second. Any other jolt wears its hold
-down by half of that jolt, rounded down, though never below 1. That each rattle is seen and sounded,
-and that the page runs 120 ticks a second, are only tested.
+a jolt is greater than its hold and it has rattled for half a second. No jolt opens it sooner,
+however hard. Any other jolt wears its hold down by half of that jolt, rounded down, though never
+below 1. That each rattle is seen and sounded, and that the page runs 120 ticks a second, are only
+tested.
 
 **Only curbs, cobbles, crashes and the yellow strip jolt.** It's proved that any jolt but a crash's
 comes from the front wheel crossing a curb, meeting a cobble or rolling onto the strip, so a lawn
@@ -89,12 +75,18 @@ began with. It's proved that nothing slower than 400 is a crash, that a crash le
 at most, and that it spoils an ideal fold for as long as every latch stays open. That a fast hit
 does crash, how hard it jolts, and that a scrape doesn't, are only tested.
 
+A slanting hit on the very edge of being a crash may give 11 or nothing. A curb and a crash in the
+same tick are one jolt, the harder of the two, which is only tested.
+
 **Each latch is always open or shut.** Its type has no other case. It's proved that nothing is
 folded while its latch is shut, that it takes all three open to fold into luggage, and that the stem
 and the seat never shut again. The frame shuts only in a burst, and is rattling again as soon as a
 burst has it straight. From any bend up to a full fold, each tick of a burst is proved to pull it
 straighter, before the walls have their say. That an open latch lets its part fold, that luggage
 doesn't form in an alley, and how each shape handles, are only tested.
+
+A latch that flies open ends a burst, which can leave the frame bent and the rider winded. That's
+only tested.
 
 **The drawn shape is the shape that collides.** The bicycle and its rider are one list of rounded
 rods, which both the picture and the walls use. Shadows, sparks and the arrow on the ground aren't
@@ -122,14 +114,17 @@ bicycle that's a little narrower than it but not one that's a little wider, are 
 
 **An ideal fold is aboard, completely folded, within two seconds and with no crash.** It's proved
 that a fold is ideal exactly then, where two seconds are 240 ticks, and that those are counted one
-by one from the tick in which the last latch lets go. A crash in that very tick spoils it too.
+by one from the tick in which the last latch lets go. A crash in that very tick spoils it too. It's
+also proved that any crash since the last latch let go makes a complete fold "Bundled aboard",
+however far from the door it was.
 
 **A star is never lost.** It's proved that each star is given for just what it asks, that the time
 to spare is rounded to a figure that's enough for the second star exactly when that's won, and that
 entering a ride in the logbook keeps every star and the best time, adds just the stars that the ride
 earned, and leaves the other days alone. The compiler checks that the page saves nothing but by
 entering a ride or muting. That a ride is entered under its own day and saved as it ends, beside
-whatever another tab has saved, is only tested. A saved logbook that can't be read counts as empty.
+whatever another tab has saved, is only tested. So is that a saved logbook counts as empty if it
+can't be read, or has even one damaged entry.
 
 It's proved that the door gets narrower each day. The tests also show that every way to a train has
 to turn inside an alley, that no straight bicycle fits across an alley's corner or crossroads, and

@@ -84,6 +84,14 @@ test "a logbook that can't be read counts as empty" {
   expect stars(tab, "monday") == "0 of 3 stars" and tab.is_visible("Ride Monday")
 }
 
+test "one damaged entry makes the whole logbook count as empty" {
+  tab = with_saved(
+    `{"days": {"monday": {"ticks_to_spare": -5, "is_ideal": false},`
+      + `"friday": {"ticks_to_spare": 2880, "is_ideal": true}}}`
+  )
+  expect stars(tab, "monday") == "0 of 3 stars" and stars(tab, "friday") == "0 of 3 stars"
+}
+
 // Monday's second star takes 27 seconds, which is 3,240 ticks.
 test "a time that's just short of the second star isn't shown as enough for it" {
   tab = with_saved(`{"days": {"monday": {"ticks_to_spare": 3239, "is_ideal": false}}}`)

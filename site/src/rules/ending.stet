@@ -15,6 +15,10 @@ pub fn ending_of(ride: Ride) -> Ending {
   claim (result is :stuck | :missed) == (ride.outcome() != :boarded)
   claim (result == :ideal) == ride.is_ideal()
 
+  // Luggage has no slide if it has crashed since the last latch let go, however long ago that was.
+  claim (result == :bumped)
+    == (ride.outcome() == :boarded and ride.motion.bike.is_folded() and ride.slide is none)
+
   bike = ride.motion.bike
   if ride.outcome() != :boarded {
     return if has_entered(bike) { :stuck } else { :missed }

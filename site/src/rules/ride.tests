@@ -73,6 +73,24 @@ test "a burst lasts three quarters of a second, and holding the key doesn't stre
   expect ridden(start, Controls { burst: true }, 262).legs.is_bursting()
 }
 
+test "a latch that flies open ends a burst" {
+  var ride = ridden(at_row(17, 80.0, (100, 9, 100)), pedaling, 140)
+  while ride.jolt == 0 {
+    ride.step(Controls { burst: true })
+    expect ride.legs.is_bursting() == not ride.latches.stem.is_open()
+  }
+
+  expect ride.legs is :winded(_)
+}
+
+// The front wheel is 2 short of the first curb, and the landing is 3 past it.
+test "a curb and a crash in the same tick are one jolt, the harder of the two" {
+  ride = at_row(12, 80.0, (100, 100, 100), behind: 42.0)
+  motion = Motion { ..moved(ride, point(0.0, -5.0)).motion, speed: each(180.0, 700.0) }
+  expect ride.jolt_from(collision.Landing { motion, impact: 250.0 })
+    == (if motion.speed == 180.0 { 12 } else { 28 })
+}
+
 test "the train leaves on the tick" {
   start = at_row(17, 80.0, (100, 100, 100))
   expect ridden(start, Controls {}, 1199).outcome() == :riding
