@@ -1,5 +1,6 @@
 import test_tabs { BrowserTab, css, role, wait }
-import ../playing { Silence, hinge, ready_for }
+import ../playing { Silence, follow_route, hinge, ready_for }
+import ../rules/days { Day }
 import ../sound { Speaker }
 
 with test_tabs, Speaker = Silence {}
@@ -7,6 +8,12 @@ with test_tabs, Speaker = Silence {}
 fn holds(tab: BrowserTab) -> List<Text> { tab.texts(css(".hold b")) }
 
 fn states(tab: BrowserTab) -> List<Text> { tab.texts(css(".hold small")) }
+
+fn jolt_gauge(tab: BrowserTab) -> List<Text> { tab.texts(css(".bump span, .bump b, .bump small")) }
+
+fn has_needle_at(tab: BrowserTab, latch: Str, jolt: Int) -> Bool {
+  tab.attribute(css(".hold.{latch} u"), "style")?.contains(" {jolt}%") == true
+}
 
 test "the clock waits for the first pedal stroke, and then counts down" {
   tab = ready_for("Ride Monday")
@@ -52,6 +59,23 @@ test "a loose latch that the next jolt won't beat is shown as rattling" {
   tab.key_down("up")
   wait(5s)
   expect holds(tab) == ["", "37", "62"] and states(tab) == ["open", "rattling", "tight"]
+}
+
+test "every latch's needle is at the next jolt" {
+  tab = ready_for("Ride Monday")
+  tab.key_down("up")
+  wait(1500ms)
+  expect jolt_gauge(tab) == ["Curb jolt", "28", "at this speed"]
+  expect ["frame", "stem", "seat"].all(latch => has_needle_at(tab, latch, 28))
+}
+
+// The chalk leads to the yellow strip at 500, hinged and with only the seat shut.
+test "the gauges warn that the yellow strip will open the seat" {
+  set_time_limit(240s)
+  tab = ready_for("Ride Monday")
+  follow_route(tab, Day.monday.route(), () => hinge(tab).y < 900.0)
+  expect jolt_gauge(tab) == ["Strip jolt", "28", "at this speed"] and has_needle_at(tab, "seat", 28)
+  expect holds(tab) == ["", "", "22"] and states(tab) == ["open", "open", "about to go!"]
 }
 
 test "the width is the handlebars' until the frame swings out, and is set against the door's" {

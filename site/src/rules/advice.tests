@@ -1,9 +1,21 @@
+import math { pi }
 import ./crossing { past_the_line }
 import ./days { Day }
-import ./handling { Controls }
+import ./handling { Controls, Latches }
 import ./pilot { Pilot }
+import ./ride { launched }
 import ./runway { at_row, pedaling, ridden }
 import ./town { center_of }
+import ./vector { Vector }
+import ./yard { tight }
+
+// A straight bicycle in Monday's town, with its front axle at a place.
+fn on_monday(axle: Vector, course: F64, speed: F64, latches: Latches = tight) -> Ride {
+  ride = Ride.start(Day.monday.town(), axle - direction(course) * 100.0, course, latches, 10)
+  launched(ride else panic("there's no room to start"), speed, 0.0)
+}
+
+const up_the_map = -pi / 2.0
 
 test "the jolt that's foretold is the one that comes" {
   var ride = at_row(17, 96.0, (100, 100, 100)), foretold = List<(Text, Int)>()
@@ -25,6 +37,16 @@ test "a bicycle that's backing up is told of the bump behind it" {
   expect next_bump(ride) == Bump { name, jolt }
   while ride.jolt == 0 and ride.outcome() == :riding { ride.step(Controls { brake: true }) }
   expect ride.jolt == jolt
+}
+
+// Monday's door is at x = 1020, and its yellow strip begins at y = 240.
+fn bump_short_of_strip(distance: F64) -> Bump {
+  next_bump(on_monday(point(1020.0, 240.0 + distance), up_the_map, 500.0))
+}
+
+test "the gauges look 900 ahead" {
+  expect bump_short_of_strip(each(840.0, 899.0)) == Bump { name: "Strip", jolt: 28 }
+  expect bump_short_of_strip(each(901.0, 960.0)) == Bump { name: "Curb", jolt: 20 }
 }
 
 test "Monday's advice follows the ride" {

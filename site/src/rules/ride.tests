@@ -208,7 +208,7 @@ fn moved(ride: Ride, by: Vector) -> Ride {
   Ride { ..ride, motion: Motion { ..ride.motion, bike } }
 }
 
-fn launched(ride: Ride, speed: F64, back: F64) -> Ride {
+pub fn launched(ride: Ride, speed: F64, back: F64) -> Ride {
   rolling = Ride { ..ride, motion: Motion { ..ride.motion, speed } }
   moved(rolling, direction(ride.motion.course) * -back)
 }
