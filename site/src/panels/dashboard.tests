@@ -44,6 +44,47 @@ test "the gauges warn of the jolt that opens the frame, and then show it open" {
   expect tab.has_text(role(:status), "Hinged!")
 }
 
+test "a latch isn't about to go until it has rattled for half a second" {
+  tab = ready_for("Ride Monday")
+  tab.key_down("up")
+  wait(2100ms)
+  expect tab.texts(css(".hold.frame b, .bump b")) == ["26", "28"] and states(tab)[0] == "rattling"
+  wait(400ms)
+  expect states(tab)[0] == "about to go!"
+  wait(300ms)
+  expect states(tab)[0] == "open"
+}
+
+// Pedals from the start of Monday, and taps Space on the way.
+fn bursting_at(time: Duration) -> BrowserTab {
+  tab = ready_for("Ride Monday")
+  tab.key_down("up")
+  wait(time)
+  tab.press("space")
+  tab
+}
+
+test "a frame that a burst shuts just before a curb isn't about to go, and doesn't" {
+  tab = bursting_at(4s)
+  for _ in 0..4 {
+    wait(100ms)
+    expect holds(tab)[0] == "20" and states(tab)[0] == "rattling"
+  }
+
+  wait(100ms)
+  expect holds(tab)[0] == "1"
+}
+
+test "a frame that a burst shuts in good time is about to go, and does" {
+  tab = bursting_at(3500ms)
+  wait(400ms)
+  expect states(tab)[0] == "rattling"
+  wait(300ms)
+  expect states(tab)[0] == "about to go!"
+  wait(100ms)
+  expect states(tab)[0] == "open"
+}
+
 test "a latch isn't about to go if the next jolt only equals its hold" {
   tab = ready_for("Ride Monday")
   tab.key_down("up")
