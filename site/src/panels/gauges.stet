@@ -1,7 +1,7 @@
 // The state of the bicycle: each latch's hold against the next jolt, its width, and the rider's
 // legs.
 import ../game
-import ../rules/advice { next_bump }
+import ../rules/advice { Bump, is_about_to_go, next_bump }
 import ../rules/latch { Latch }
 
 pub view Gauges() {
@@ -9,9 +9,9 @@ pub view Gauges() {
   live latches = game.ride.latches
 
   <section class="gauges" aria-label="The bicycle">
-    <Hold name="frame" label="Frame" latch={@latches.frame} jolt={@bump.jolt}/>
-    <Hold name="stem" label="Stem" latch={@latches.stem} jolt={@bump.jolt}/>
-    <Hold name="seat" label="Seat" latch={@latches.seat} jolt={@bump.jolt}/>
+    <Hold name="frame" label="Frame" latch={@latches.frame} bump={@bump}/>
+    <Hold name="stem" label="Stem" latch={@latches.stem} bump={@bump}/>
+    <Hold name="seat" label="Seat" latch={@latches.seat} bump={@bump}/>
     <div class="gauge bump">
       <span>"{@bump.name} jolt"</span>
       <b>{@bump.jolt}</b>
@@ -23,9 +23,9 @@ pub view Gauges() {
   </section>
 }
 
-// The needle is the next jolt, so a latch whose bar is short of it is about to go.
-view Hold(name: Literal, label: Str, latch: Latch, jolt: Int) {
-  is_beaten = not latch.is_open() and jolt > latch.hold()
+// The bar is the latch's hold, and the needle is the next jolt.
+view Hold(name: Literal, label: Str, latch: Latch, bump: Bump) {
+  is_beaten = is_about_to_go(latch, bump)
 
   <div class="gauge hold {name} {latch.state().name}" class.beaten={is_beaten}>
     <span>{label}</span>
@@ -34,7 +34,7 @@ view Hold(name: Literal, label: Str, latch: Latch, jolt: Int) {
     </b>
     <div class="bar">
       <i style.width="{latch.hold()}%"></i>
-      if not latch.is_open() { <u style.left="{jolt}%"></u> }
+      if not latch.is_open() { <u style.left="{bump.jolt}%"></u> }
     </div>
     <small>
       if is_beaten { "about to go!" } else { {latch.state().name} }

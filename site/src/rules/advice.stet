@@ -1,5 +1,5 @@
 // What the rider would like to know: what the next bump will do, and what to try now.
-import ./latch { Jolt, ticks_per_second }
+import ./latch { Jolt, Latch, ticks_per_second }
 import ./ride { Ride, jolt_of }
 import ./tiles { Ground }
 import ./vector { direction, point }
@@ -22,6 +22,16 @@ pub fn next_bump(ride: Ride) -> Bump {
   }
 
   Bump { name: "Curb", jolt: jolt_of(ride.motion.speed, tiles.roughness(:road, :pavement)) }
+}
+
+pub fn is_about_to_go(latch: Latch, bump: Bump) -> Bool {
+  // Half a second is 60 ticks.
+  claim result == (latch is :shut(hold, rattled) and rattled >= 60 and bump.jolt > hold)
+
+  // It's no false alarm, since a jolt of the figure that's shown would open the latch right now.
+  claim if result { not latch.is_open() and latch.after(bump.jolt).is_open() }
+
+  not latch.is_open() and bump.jolt > latch.hold()
 }
 
 table bump_name(from: Ground, to: Ground) -> Str {
