@@ -85,10 +85,11 @@ test "a frame that a burst shuts in good time is about to go, and does" {
   expect states(tab)[0] == "open"
 }
 
+// The frame has rattled for its half second by 2.4 seconds.
 test "a latch isn't about to go if the next jolt only equals its hold" {
   tab = ready_for("Ride Monday")
   tab.key_down("up")
-  wait(2s)
+  wait(2200ms)
   tab.key_up("up")
   wait(300ms)
   expect tab.texts(css(".hold.frame b, .bump b")) == ["26", "26"] and states(tab)[0] == "rattling"

@@ -31,7 +31,7 @@ pub fn is_about_to_go(latch: Latch, bump: Bump) -> Bool {
   // It's no false alarm, since a jolt of the figure that's shown would open the latch right now.
   claim if result { not latch.is_open() and latch.after(bump.jolt).is_open() }
 
-  not latch.is_open() and bump.jolt > latch.hold()
+  not latch.is_open() and latch.after(bump.jolt).is_open()
 }
 
 table bump_name(from: Ground, to: Ground) -> Str {
