@@ -75,6 +75,13 @@ test "a frame that a burst shuts just before a curb isn't about to go, and doesn
   expect holds(tab)[0] == "1"
 }
 
+test "no latch is about to go across Monday's square, and the needles show what a curb would do" {
+  tab = bursting_at(4s)
+  wait(1s)
+  expect holds(tab) == ["1", "28", "53"] and states(tab) == ["rattling", "rattling", "tight"]
+  expect jolt_gauge(tab) == ["Curb jolt", "36", "at this speed"] and has_needle_at(tab, "frame", 36)
+}
+
 test "a frame that a burst shuts in good time is about to go, and does" {
   tab = bursting_at(3500ms)
   wait(400ms)

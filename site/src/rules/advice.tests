@@ -2,6 +2,7 @@ import math { pi }
 import ./crossing { past_the_line }
 import ./days { Day }
 import ./handling { Controls, Latches }
+import ./latch { Hold }
 import ./pilot { Pilot }
 import ./ride { launched }
 import ./runway { at_row, pedaling, ridden }
@@ -47,6 +48,30 @@ fn bump_short_of_strip(distance: F64) -> Bump {
 test "the gauges look 900 ahead" {
   expect bump_short_of_strip(each(840.0, 899.0)) == Bump { name: "Strip", jolt: 28 }
   expect bump_short_of_strip(each(901.0, 960.0)) == Bump { name: "Curb", jolt: 20 }
+}
+
+// The jolt gauge's bump and figure, and whether the frame is about to go.
+fn reading(ride: Ride) -> (Text, Int, Bool) {
+  bump = next_bump(ride)
+  (bump.name, bump.jolt, is_about_to_go(ride.latches.frame, bump))
+}
+
+fn with_loose_frame(hold: Hold) -> Latches { Latches { ..tight, frame: :shut(hold, 60) } }
+
+// Monday's first alley runs up x = 3660, to a wall at y = 2171. The street's curb is at y = 1680.
+test "a curb on the far side of the houses isn't in the way" {
+  ride = on_monday(point(3660.0, 2400.0), up_the_map, 600.0, latches: with_loose_frame(20))
+  expect reading(ride) == ("Curb", 24, false) and ride.latches.frame.state() == :rattling
+}
+
+test "a frame that's wedged against a wall is never about to go" {
+  var ride = on_monday(point(3660.0, 2215.0), up_the_map, 0.0, latches: with_loose_frame(2))
+  while ride.outcome() == :riding {
+    ride.step(pedaling)
+    expect not reading(ride).2 and ride.latches.frame == :shut(2, 60)
+  }
+
+  expect advice_for(ride) == :wedged and reading(ride).1 > 2
 }
 
 test "Monday's advice follows the ride" {
