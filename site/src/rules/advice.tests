@@ -1,6 +1,8 @@
 import math { pi }
+import random
 import ./crossing { past_the_line }
 import ./days { Day }
+import ./geometry { Capsule }
 import ./handling { Controls, Latches }
 import ./latch { Hold }
 import ./pilot { Pilot }
@@ -72,6 +74,57 @@ test "a frame that's wedged against a wall is never about to go" {
   }
 
   expect advice_for(ride) == :wedged and reading(ride).1 > 2
+}
+
+fn tile_at(place: Vector) -> (F64, F64) { ((place.x / 120.0).floor(), (place.y / 120.0).floor()) }
+
+// The slow way to find what's in the way is to push the drawn front wheel along in short steps, and
+// creep up on each tile's edge. Returns the bump's name, and its jolt at a speed of 500.
+fn bump_by_pushing(ride: Ride, way: Vector) -> (Text, Int)? {
+  (town, bike) = (ride.town, ride.motion.bike)
+  wheel = (bike.parts().first_where(part => part.kind == :wheel and part.is_front)
+    else panic("there's no front wheel")).capsule
+  var pushed = 0.0, step = 8.0
+  while pushed < 900.0 {
+    next = min(pushed + step, 900.0)
+    (here, there) = (bike.front_axle() + way * pushed, bike.front_axle() + way * next)
+    is_new_tile = tile_at(here) != tile_at(there)
+    if is_new_tile and step > 1e-7 {
+      step /= 2.0
+      continue
+    }
+
+    moved = Capsule { ..wheel, from: wheel.from + way * next, to: wheel.to + way * next }
+    if town.solids.any(solid => moved.contact(solid) is not none) { return none }
+    pushed = next
+    if not is_new_tile { continue }
+
+    step = 8.0
+    (from, to) = (town.ground_at(here), town.ground_at(there))
+    if (from == :road) != (to == :road) { return ("Curb", 20) }
+    if to == :strip and from != :strip { return ("Strip", 28) }
+    if to == :cobbles { return ("Cobble", 6) }
+  }
+
+  none
+}
+
+test "anywhere on any day, the gauges foretell just what the front wheel would reach" (seed: u32) {
+  set_time_limit(120s)
+  var rng = random.new(seed)
+  for day in Day.all {
+    town = day.town()
+    for _ in 0..40 {
+      place = point(rng.float() * town.bounds().right, rng.float() * town.bounds().bottom)
+      (course, sign) = (rng.float() * 2.0 * pi, if rng.chance(0.25) { -1.0 } else { 1.0 })
+      start = Ride.start(town, place, course, with_loose_frame(1), 10) else continue
+      expect reading(launched(start, 500.0 * sign, 0.0))
+        == match bump_by_pushing(start, direction(course) * sign) {
+          some((name, jolt)) => (name, jolt, true)
+          none => ("Curb", 20, false)
+        }
+    }
+  }
 }
 
 test "Monday's advice follows the ride" {
