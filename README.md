@@ -27,7 +27,8 @@ A touch screen gets buttons. Follow the pink dots, and begin to steer a little b
 
 Curbs, cobbles, crashes and the platform's yellow strip all jolt the bicycle, and harder the faster
 it's going, forward or backward. Luggage has its front wheel up, so only a crash jolts that. The
-gauges show each latch's hold, with a needle for the next bump in the way that it's rolling.
+gauges show each latch's hold, with a needle for the next bump in the way that it's rolling. They
+look along one line, so they can't know that you'll turn, and they foretell no crash.
 
 A crash takes a speed of 400, where a straight bicycle's top speed is 700, so a slow bump doesn't
 jolt. Nor does scraping along a wall, glancing off one or pressing on against one. A straight
@@ -64,7 +65,19 @@ forward or backward, unless the bicycle crashes in that tick or is folding into 
 is in proportion to the speed, up to a jolt of 40, and a curb's is a 25th of it. No bump is harder
 than that, even from one cobble to the next. The proportion is proved for speeds up to 1,000, where
 a burst reaches 960. Finding the ground under the wheel, how hard cobbles and the strip jolt, that
-cobbles jolt once a tile, that there's no crash without a hit, and the needle, are only tested.
+cobbles jolt once a tile, and that there's no crash without a hit, are only tested.
+
+**If a latch says "about to go!", a jolt of the figure shown would open it right now.** That's
+proved. So is that it's about to go exactly when it has rattled for its half second, a bump has been
+found in the way, and that bump's jolt beats its hold. Otherwise it says "tight", "rattling" or
+"open".
+
+A bump is in the way if the front wheel, going straight on in the way that it's rolling, would reach
+it within 900, before meeting anything solid. The 900 are from the axle, and it's the tire that meets
+things. Only the first bump counts, and its jolt is the one for the present speed. With none in the
+way, the jolt gauge and the needles show what a curb would do. This looks along one line, and
+foretells no crash. Finding the bump and its jolt is only tested, against a slow version on every
+day's map. So is what the page draws.
 
 **A square hit on anything solid is one crash, and its speed decides the jolt.** That's 11 at 408,
 18 at 553 and 25 at 700, whatever shape the bicycle is in and wherever the ride began. A hit counts

@@ -1,31 +1,26 @@
 // The state of the bicycle: each latch's hold against the next jolt, its width, and the rider's
 // legs.
 import ../game
-import ../rules/advice { Bump, is_about_to_go, next_bump }
+import ../rules/advice { Forecast, forecast_for, is_about_to_go }
 import ../rules/latch { Latch }
 
 pub view Gauges() {
-  live bump = next_bump(game.ride)
+  live forecast = forecast_for(game.ride)
   live latches = game.ride.latches
 
   <section class="gauges" aria-label="The bicycle">
-    <Hold name="frame" label="Frame" latch={@latches.frame} bump={@bump}/>
-    <Hold name="stem" label="Stem" latch={@latches.stem} bump={@bump}/>
-    <Hold name="seat" label="Seat" latch={@latches.seat} bump={@bump}/>
-    <div class="gauge bump">
-      <span>"{@bump.name} jolt"</span>
-      <b>{@bump.jolt}</b>
-      <div class="bar"><i style.width="{@bump.jolt}%"></i></div>
-      <small>"at this speed"</small>
-    </div>
+    <Hold name="frame" label="Frame" latch={@latches.frame} forecast={@forecast}/>
+    <Hold name="stem" label="Stem" latch={@latches.stem} forecast={@forecast}/>
+    <Hold name="seat" label="Seat" latch={@latches.seat} forecast={@forecast}/>
+    <NextJolt forecast={@forecast}/>
     <Fit/>
     <Legs/>
   </section>
 }
 
 // The bar is the latch's hold, and the needle is the next jolt.
-view Hold(name: Literal, label: Str, latch: Latch, bump: Bump) {
-  is_beaten = is_about_to_go(latch, bump)
+view Hold(name: Literal, label: Str, latch: Latch, forecast: Forecast) {
+  is_beaten = is_about_to_go(latch, forecast)
 
   <div class="gauge hold {name} {latch.state().name}" class.beaten={is_beaten}>
     <span>{label}</span>
@@ -34,11 +29,25 @@ view Hold(name: Literal, label: Str, latch: Latch, bump: Bump) {
     </b>
     <div class="bar">
       <i style.width="{latch.hold()}%"></i>
-      if not latch.is_open() { <u style.left="{bump.jolt}%"></u> }
+      if not latch.is_open() { <u style.left="{forecast.jolt()}%"></u> }
     </div>
     <small>
       if is_beaten { "about to go!" } else { {latch.state().name} }
     </small>
+  </div>
+}
+
+view NextJolt(forecast: Forecast) {
+  label = match forecast {
+    :coming(bump) => "{bump.name} jolt"
+    :clear(_) => "Curb jolt"
+  }
+
+  <div class="gauge bump">
+    <span>{label}</span>
+    <b>{forecast.jolt()}</b>
+    <div class="bar"><i style.width="{forecast.jolt()}%"></i></div>
+    <small>"at this speed"</small>
   </div>
 }
 

@@ -2,36 +2,52 @@
 import ./latch { Jolt, Latch, ticks_per_second }
 import ./ride { Ride, jolt_of }
 import ./tiles { Ground }
+import ./town { tile_edges }
 import ./vector { direction, point }
+
+// How far ahead of the front axle the gauges look.
+const sight = 900.0
 
 pub data Bump { name: Str, jolt: Jolt }
 
-// The first bump in the way that the bicycle is rolling, and the jolt that it would give at this
-// speed. With none in sight, it's a curb, which is the usual kind.
-pub fn next_bump(ride: Ride) -> Bump {
-  stride = direction(ride.motion.course) * (if ride.motion.speed < 0.0 { -30.0 } else { 30.0 })
-  var here = ride.motion.bike.front_axle()
-  for _ in 0..30 {
-    roughness = ride.town.roughness(here, here + stride)
-    if roughness > 0.0 {
-      name = bump_name(ride.town.ground_at(here), ride.town.ground_at(here + stride))
-      return Bump { name, jolt: jolt_of(ride.motion.speed, roughness) }
-    }
+// What the gauges foretell. With no bump in the way, they show what a curb would do.
+pub type Forecast = coming(Bump) | clear(curb_jolt: Jolt)
 
-    here += stride
+pub fn Forecast.jolt(self) -> Jolt {
+  match self {
+    :coming(bump) => bump.jolt
+    :clear(curb_jolt) => curb_jolt
   }
-
-  Bump { name: "Curb", jolt: jolt_of(ride.motion.speed, tiles.roughness(:road, :pavement)) }
 }
 
-pub fn is_about_to_go(latch: Latch, bump: Bump) -> Bool {
-  // Half a second is 60 ticks.
-  claim result == (latch is :shut(hold, rattled) and rattled >= 60 and bump.jolt > hold)
+pub fn forecast_for(ride: Ride) -> Forecast {
+  if next_bump(ride) is some(bump) { return :coming(bump) }
+  :clear(jolt_of(ride.motion.speed, tiles.roughness(:road, :pavement)))
+}
 
-  // It's no false alarm, since a jolt of the figure that's shown would open the latch right now.
-  claim if result { not latch.is_open() and latch.after(bump.jolt).is_open() }
+// The first bump that the front wheel would reach by going straight on in the way that it's
+// rolling, and the jolt that it would give at this speed. One behind something solid isn't reached.
+fn next_bump(ride: Ride) -> Bump? {
+  (town, bike, speed) = (ride.town, ride.motion.bike, ride.motion.speed)
+  way = direction(ride.motion.course) * (if speed < 0.0 { -1.0 } else { 1.0 })
+  axle = bike.front_axle()
+  edges = tile_edges(axle, way, sight)
+  var here = axle
+  for i, edge in edges {
+    // Halfway to the next edge is on the next tile, however little of it the line crosses.
+    there = axle + way * ((edge + (edges.get(i + 1) else sight)) / 2.0)
+    roughness = town.roughness(here, there)
+    if roughness > 0.0 {
+      track = bike.front_track(way, edge)
+      if town.solids.any(solid => track.contact(solid) is not none) { return none }
+      name = bump_name(town.ground_at(here), town.ground_at(there))
+      return Bump { name, jolt: jolt_of(speed, roughness) }
+    }
 
-  not latch.is_open() and latch.after(bump.jolt).is_open()
+    here = there
+  }
+
+  none
 }
 
 table bump_name(from: Ground, to: Ground) -> Str {
@@ -39,6 +55,22 @@ table bump_name(from: Ground, to: Ground) -> Str {
   _     | :strip   => "Strip"
   _     | :cobbles => "Cobble"
   _     | _        => "Curb"
+}
+
+pub fn is_about_to_go(latch: Latch, forecast: Forecast) -> Bool {
+  // Half a second is 60 ticks.
+  claim result
+    == (latch is :shut(hold, rattled)
+      and rattled >= 60
+      and forecast is :coming(bump)
+      and bump.jolt > hold)
+
+  // It's no false alarm, since a jolt of the figure that's shown would open the latch right now.
+  claim if result {
+    not latch.is_open() and latch.after(forecast.jolt()).is_open()
+  }
+
+  forecast is :coming(bump) and not latch.is_open() and latch.after(bump.jolt).is_open()
 }
 
 pub table Advice | text: Str {

@@ -8,9 +8,10 @@ import ./latch { Hold }
 import ./pilot { Pilot }
 import ./ride { launched }
 import ./runway { at_row, pedaling, ridden }
+import ./tiles { Tile }
 import ./town { center_of }
 import ./vector { Vector }
-import ./yard { tight }
+import ./yard { aimed_at, events_of, tight, yard }
 
 // A straight bicycle in Monday's town, with its front axle at a place.
 fn on_monday(axle: Vector, course: F64, speed: F64, latches: Latches = tight) -> Ride {
@@ -23,9 +24,10 @@ const up_the_map = -pi / 2.0
 test "the jolt that's foretold is the one that comes" {
   var ride = at_row(17, 96.0, (100, 100, 100)), foretold = List<(Text, Int)>()
   while ride.outcome() == :riding {
-    bump = next_bump(ride)
+    next = next_bump(ride)
     ride.step(pedaling)
     if ride.jolt == 0 { continue }
+    bump = next else panic("no bump was foretold")
     expect ride.jolt == bump.jolt
     foretold.push((bump.name, bump.jolt))
   }
@@ -43,19 +45,20 @@ test "a bicycle that's backing up is told of the bump behind it" {
 }
 
 // Monday's door is at x = 1020, and its yellow strip begins at y = 240.
-fn bump_short_of_strip(distance: F64) -> Bump {
-  next_bump(on_monday(point(1020.0, 240.0 + distance), up_the_map, 500.0))
+fn short_of_strip(distance: F64) -> Forecast {
+  forecast_for(on_monday(point(1020.0, 240.0 + distance), up_the_map, 500.0))
 }
 
 test "the gauges look 900 ahead" {
-  expect bump_short_of_strip(each(840.0, 899.0)) == Bump { name: "Strip", jolt: 28 }
-  expect bump_short_of_strip(each(901.0, 960.0)) == Bump { name: "Curb", jolt: 20 }
+  expect short_of_strip(each(840.0, 899.0)) == :coming(Bump { name: "Strip", jolt: 28 })
+  expect short_of_strip(each(901.0, 960.0)) == :clear(20)
 }
 
 // The jolt gauge's bump and figure, and whether the frame is about to go.
 fn reading(ride: Ride) -> (Text, Int, Bool) {
-  bump = next_bump(ride)
-  (bump.name, bump.jolt, is_about_to_go(ride.latches.frame, bump))
+  forecast = forecast_for(ride)
+  name = if forecast is :coming(bump) { bump.name } else { "Curb" }
+  (name, forecast.jolt(), is_about_to_go(ride.latches.frame, forecast))
 }
 
 fn with_loose_frame(hold: Hold) -> Latches { Latches { ..tight, frame: :shut(hold, 60) } }
@@ -74,6 +77,35 @@ test "a frame that's wedged against a wall is never about to go" {
   }
 
   expect advice_for(ride) == :wedged and reading(ride).1 > 2
+}
+
+// The car stands 4 beyond the curb, and the tire sticks out 38 ahead of its axle.
+test "a curb isn't in the way if the tire would meet a parked car before its axle got there" {
+  (tile, forecast) = each(
+    (Tile.road, Forecast.coming(Bump { name: "Curb", jolt: 20 })),
+    (Tile.car, Forecast.clear(20)),
+  )
+  ride = aimed_at(yard(tile, length: 3), point(1620.0, 1320.0), 100.0, tight)
+  expect forecast_for(launched(ride, 500.0, 0.0)) == forecast
+}
+
+// The road that Monday starts on has a corner at (1320, 2880), and this line is on it for 14.
+test "a curb is in the way even if the wheel would only clip its corner" {
+  var ride = on_monday(point(1345.0, 2915.0), -0.75 * pi, 500.0, latches: with_loose_frame(19))
+  expect reading(ride) == ("Curb", 20, true)
+  expect events_of(edit ride, pedaling, 10).has(:opened("Frame"))
+}
+
+// The patch of road is one tile wide, and the front wheel points wide of it.
+test "a bicycle that crabs along is told of the bump on its course" {
+  hinged = Latches { ..tight, frame: :open }
+  var ride = aimed_at(yard(:road, length: 1), point(1620.0, 1320.0), 750.0, hinged)
+  while ride.jolt == 0 {
+    expect next_bump(ride) is not none
+    ride.step(pedaling)
+  }
+
+  expect ride.jolt == 20 and ride.motion.bike.bend > 0.5
 }
 
 fn tile_at(place: Vector) -> (F64, F64) { ((place.x / 120.0).floor(), (place.y / 120.0).floor()) }

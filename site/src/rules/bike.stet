@@ -10,6 +10,10 @@ pub const widest_swing = 1.85
 // No part is ever further than this from the hinge.
 pub const reach = 145.0
 
+// Seen from above, a wheel is a rod that reaches this far each way from its axle.
+const rim_radius = 30.0
+const tire_radius = 8.0
+
 // The front half lies at `rear_angle + bend`. Each fold goes from 0, ready to ride, to 1, stowed.
 pub data Bike {
   hinge: Vector,
@@ -69,6 +73,12 @@ fn Bike.axle_distance(self) -> F64 { 100.0 - 58.0 * @tuck() }
 
 pub fn Bike.front_axle(self) -> Vector { @front().at(@axle_distance()) }
 
+// The room that the front wheel needs, for its axle to roll this far in a straight line.
+pub fn Bike.front_track(self, way: Vector, distance: F64) -> Capsule {
+  axle = @front_axle()
+  Capsule { from: axle, to: axle + way * (distance + rim_radius), radius: tire_radius }
+}
+
 pub fn Bike.rear_axle(self) -> Vector { @rear().at(-@axle_distance()) }
 
 pub fn Bike.stem_top(self) -> Vector { @front().at(76.0 - 22.0 * @tuck()) }
@@ -87,12 +97,12 @@ pub fn Bike.parts(self) -> List<Part> { @machine() + @limbs(-1.0) + @limbs(1.0) 
 
 fn Bike.machine(self) -> List<Part> {
   (rear, front) = (@rear(), @front())
-  rear_rim = rear.forward * 30.0
-  front_rim = direction(@front_angle() + @steering) * 30.0
+  rear_rim = rear.forward * rim_radius
+  front_rim = direction(@front_angle() + @steering) * rim_radius
   half_bag = direction(@rear_angle + pi / 2.0 * (1.0 - @seat_fold)) * (28.0 - 18.0 * @seat_fold)
   [
-    rear.part(:wheel, @rear_axle() - rear_rim, @rear_axle() + rear_rim, 8.0),
-    front.part(:wheel, @front_axle() - front_rim, @front_axle() + front_rim, 8.0),
+    rear.part(:wheel, @rear_axle() - rear_rim, @rear_axle() + rear_rim, tire_radius),
+    front.part(:wheel, @front_axle() - front_rim, @front_axle() + front_rim, tire_radius),
     rear.part(:tube, rear.origin, @rear_axle(), 7.0),
     front.part(:tube, front.origin, @front_axle(), 7.0),
     rear.part(:hinge, rear.origin, front.origin, 11.0),

@@ -65,6 +65,21 @@ fn cell_of(place: Vector) -> (Int, Int) {
   ((place.x / tile_size).floor().to_int_clamped(), (place.y / tile_size).floor().to_int_clamped())
 }
 
+// The distances along a straight line at which it passes from one tile to another, nearest first.
+pub fn tile_edges(from: Vector, way: Vector, length: F64) -> List<F64> {
+  (first, last) = (cell_of(from), cell_of(from + way * length))
+  var edges = List<F64>()
+  for column in min(first.0, last.0) + 1..=max(first.0, last.0) {
+    edges.push((F64(column) * tile_size - from.x) / way.x)
+  }
+
+  for row in min(first.1, last.1) + 1..=max(first.1, last.1) {
+    edges.push((F64(row) * tile_size - from.y) / way.y)
+  }
+
+  edges.sorted()
+}
+
 pub fn Town.ground_at(self, place: Vector) -> Ground {
   (column, row) = cell_of(place)
   @tile(column, row).ground
