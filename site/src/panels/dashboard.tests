@@ -127,6 +127,17 @@ test "the gauges warn that the yellow strip will open the seat" {
   expect holds(tab) == ["", "", "22"] and states(tab) == ["open", "open", "about to go!"]
 }
 
+test "luggage is shown no jolt, until a burst puts its front wheel down" {
+  set_time_limit(240s)
+  tab = ready_for("Ride Monday")
+  follow_route(tab, Day.monday.route(), () => tab.count(css(".hold.open")) == 3)
+  wait(500ms)
+  expect jolt_gauge(tab) == ["Jolt", "0", "front wheel is up"]
+  tab.press("space")
+  wait(300ms)
+  expect jolt_gauge(tab) == ["Curb jolt", "27", "at this speed"]
+}
+
 test "the width is the handlebars' until the frame swings out, and is set against the door's" {
   tab = ready_for("Ride Monday")
   expect tab.texts(css(".fit b, .fit small")) == ["86", "door is 96"]
