@@ -21,6 +21,9 @@ pub fn Forecast.jolt(self) -> Jolt {
 }
 
 pub fn forecast_for(ride: Ride) -> Forecast {
+  // No jolt is shown to a bicycle that can't feel one.
+  claim if ride.motion.bike.is_front_wheel_up() { result.jolt() == 0 }
+
   if next_bump(ride) is some(bump) { return :coming(bump) }
   :clear(jolt_of(ride.motion.speed, tiles.roughness(:road, :pavement)))
 }

@@ -35,6 +35,28 @@ test "the jolt that's foretold is the one that comes" {
   expect foretold == [("Curb", 28), ("Curb", 28), ("Strip", 39)]
 }
 
+// The only bumps are the road's two curbs. Folding draws the front wheel back, so it may cross one
+// several times.
+test "the figure is there just when a curb would be felt, as a bicycle folds and unfolds" (
+  burst_at: u8,
+  speed: u8,
+) {
+  undone = Latches { frame: :open, stem: :open, seat: :open }
+  var ride = launched(
+    aimed_at(yard(:road), point(1620.0, 1320.0), 50.0, undone),
+    200.0 + 2.0 * F64(speed),
+    0.0,
+  )
+  for tick in 0..150 {
+    before = copy ride
+    ride.step(Controls { pedal: true, burst: tick == Int(burst_at) % 100 })
+    (from, to) = (before.motion.bike.front_axle(), ride.motion.bike.front_axle())
+    if ride.town.ground_at(from) != ride.town.ground_at(to) {
+      expect forecast_for(ride).jolt() == ride.jolt
+    }
+  }
+}
+
 test "a bicycle that's backing up is told of the bump behind it" {
   (top, bottom, name, jolt) =
     each(("=", "!", "Strip", 11), (":", ".", "Curb", 8), (",", ":", "Cobble", 2))

@@ -138,6 +138,9 @@ pub fn Ride.step(edit self, controls: Controls) {
     @jolt == jolt_of(@motion.speed, tiles.roughness(left, @ground()))
   }
 
+  // While the front wheel is up, only a crash jolts.
+  claim if was_riding and @motion.bike.is_front_wheel_up() and not @has_crashed { @jolt == 0 }
+
   // No bump jolts harder than the speed makes it, even from one cobble to the next.
   claim if was_riding and @jolt > 0 and not @has_crashed {
     @jolt == jolt_of(@motion.speed, tiles.roughness(left, @ground()))
@@ -207,9 +210,8 @@ fn Ride.move(self, controls: Controls, is_bursting: Bool) -> collision.Landing {
 }
 
 fn Ride.jolt_from(self, landing: collision.Landing) -> Jolt {
-  // Folding up lifts the front wheel off the ground.
   (before, after) = (@motion.bike, landing.motion.bike)
-  roughness = if after.tuck() > 0.0 {
+  roughness = if after.is_front_wheel_up() {
     0.0
   } else {
     @town.roughness(before.front_axle(), after.front_axle())
