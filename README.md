@@ -79,6 +79,11 @@ way, the jolt gauge and the needles show what a curb would do. This looks along 
 foretells no crash. Finding the bump and its jolt is only tested, against a slow version on every
 day's map. So is what the page draws.
 
+**While the front wheel is up, the jolt gauge reads "Jolt", 0 and "front wheel is up".** The wheel
+is up while the frame is bent further than it can be ridden, so a bicycle that an alley keeps hinged
+keeps its figure. It's proved that only a crash jolts then, that the figure is 0, and that the gauge
+is told of a lifted wheel at no other time. Its words are only tested.
+
 **A square hit on anything solid is one crash, and its speed decides the jolt.** That's 11 at 408,
 18 at 553 and 25 at 700, whatever shape the bicycle is in and wherever the ride began. A hit counts
 as square within 0.1 radians, and so does jamming between two things, such as the door's jambs.

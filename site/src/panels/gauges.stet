@@ -41,13 +41,16 @@ view NextJolt(forecast: Forecast) {
   label = match forecast {
     :coming(bump) => "{bump.name} jolt"
     :clear(_) => "Curb jolt"
+    :wheel_up => "Jolt"
   }
 
   <div class="gauge bump">
     <span>{label}</span>
     <b>{forecast.jolt()}</b>
     <div class="bar"><i style.width="{forecast.jolt()}%"></i></div>
-    <small>"at this speed"</small>
+    <small>
+      if forecast is :wheel_up { "front wheel is up" } else { "at this speed" }
+    </small>
   </div>
 }
 

@@ -11,19 +11,22 @@ const sight = 900.0
 pub data Bump { name: Str, jolt: Jolt }
 
 // What the gauges foretell. With no bump in the way, they show what a curb would do.
-pub type Forecast = coming(Bump) | clear(curb_jolt: Jolt)
+pub type Forecast = coming(Bump) | clear(curb_jolt: Jolt) | wheel_up
 
 pub fn Forecast.jolt(self) -> Jolt {
   match self {
     :coming(bump) => bump.jolt
     :clear(curb_jolt) => curb_jolt
+    :wheel_up => 0
   }
 }
 
 pub fn forecast_for(ride: Ride) -> Forecast {
   // No jolt is shown to a bicycle that can't feel one.
   claim if ride.motion.bike.is_front_wheel_up() { result.jolt() == 0 }
+  claim (result == :wheel_up) == ride.motion.bike.is_front_wheel_up()
 
+  if ride.motion.bike.is_front_wheel_up() { return :wheel_up }
   if next_bump(ride) is some(bump) { return :coming(bump) }
   :clear(jolt_of(ride.motion.speed, tiles.roughness(:road, :pavement)))
 }

@@ -130,6 +130,13 @@ test "a bicycle that crabs along is told of the bump on its course" {
   expect ride.jolt == 20 and ride.motion.bike.bend > 0.5
 }
 
+// Monday's second alley comes out at the curb.
+test "a bicycle that an alley keeps hinged keeps its figure" {
+  undone = Latches { frame: :open, stem: :open, seat: :open }
+  ride = ridden(on_monday(point(4140.0, 2000.0), up_the_map, 400.0, latches: undone), pedaling, 30)
+  expect ride.stance() == :hinged and forecast_for(ride) == :coming(Bump { name: "Curb", jolt: 16 })
+}
+
 fn tile_at(place: Vector) -> (F64, F64) { ((place.x / 120.0).floor(), (place.y / 120.0).floor()) }
 
 // The slow way to find what's in the way is to push the drawn front wheel along in short steps, and
