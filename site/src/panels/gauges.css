@@ -63,5 +63,6 @@
 }
 
 @media (max-width: 700px) {
-  .gauges { grid-template-columns: repeat(3, 1fr) }
+  /* The first column has to hold "front wheel is up". */
+  .gauges { grid-template-columns: minmax(4.75rem, 1fr) 1fr 1fr; column-gap: 0.5rem }
 }

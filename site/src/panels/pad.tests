@@ -1,4 +1,4 @@
-import test_tabs { BrowserTab, css, open_blank_tab, wait }
+import test_tabs { BrowserTab, becomes_true, css, open_blank_tab, wait }
 import ../playing { hinge }
 import ../rules/advice { Advice }
 import ../rules/camera { dashboard_depth }
@@ -69,4 +69,13 @@ test "the dashboard covers no more than the camera allows for" {
     clear = F64(height) - dashboard_depth(point(F64(width), F64(height)))
     expect tab.bounding_boxes(css(".coach, .gauges, .pad")).all(box => box.y >= clear)
   }
+}
+
+// Bursting round in circles is the quickest way to shake every latch open.
+test "the smallest phone has room to say that the front wheel is up" {
+  set_time_limit(120s)
+  tab = phone(568, 320)
+  for key in ["up", "left", "space"] { tab.key_down(key) }
+  expect becomes_true(15s, () => tab.is_visible("front wheel is up"))
+  expect not tab.overflows_horizontally(css(".bump"))
 }
