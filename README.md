@@ -68,21 +68,22 @@ a burst reaches 960. Finding the ground under the wheel, how hard cobbles and th
 cobbles jolt once a tile, and that there's no crash without a hit, are only tested.
 
 **If a latch says "about to go!", a jolt of the figure shown would open it right now.** That's
-proved. So is that it's about to go exactly when it has rattled for its half second, a bump has been
-found in the way, and that bump's jolt beats its hold. Otherwise it says "tight", "rattling" or
-"open".
+proved of the rule that the gauges use. So is that a latch is about to go exactly when it has
+rattled for its half second, a bump has been found in the way, and that bump's jolt beats its hold.
+Otherwise it says "tight", "rattling" or "open". That the page draws those words, the figure and the
+needles is only tested.
 
 A bump is in the way if the front wheel, going straight on in the way that it's rolling, would reach
-it within 900, before meeting anything solid. The 900 are from the axle, and it's the tire that meets
-things. Only the first bump counts, and its jolt is the one for the present speed. With none in the
-way, the jolt gauge and the needles show what a curb would do. This looks along one line, and
-foretells no crash. Finding the bump and its jolt is only tested, against a slow version on every
-day's map. So is what the page draws.
+it within 900, before meeting anything solid. A bump is reached by the axle, and anything solid by
+the tire. Only the first bump counts, with the jolt that it would give at the present speed. With
+none in the way, the jolt gauge and the needles show what a curb would do. This looks along one
+line, and foretells no crash. Finding the bump and its jolt is only tested, against a slow version
+on every day's map.
 
-**While the front wheel is up, the jolt gauge reads "Jolt", 0 and "front wheel is up".** The wheel
-is up while the frame is bent further than it can be ridden, so a bicycle that an alley keeps hinged
-keeps its figure. It's proved that only a crash jolts then, that the figure is 0, and that the gauge
-is told of a lifted wheel at no other time. Its words are only tested.
+**While the front wheel is up, the jolt gauge reads "Jolt", 0 and "front wheel is up".** It's proved
+that the wheel is up just while the frame is bent further than it can be ridden, that only a crash
+jolts then, and that the figure is 0. The gauge's words, and that a bicycle that an alley keeps
+hinged keeps its figure, are only tested.
 
 **A square hit on anything solid is one crash, and its speed decides the jolt.** That's 11 at 408,
 18 at 553 and 25 at 700, whatever shape the bicycle is in and wherever the ride began. A hit counts

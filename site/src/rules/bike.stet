@@ -41,7 +41,11 @@ pub fn Bike.tuck(self) -> F64 {
 pub spec fn Bike.is_tucking(self) -> Bool { @bend.abs() > widest_swing }
 
 // Folding up lifts the front wheel off the ground.
-pub fn Bike.is_front_wheel_up(self) -> Bool { @tuck() > 0.0 }
+pub fn Bike.is_front_wheel_up(self) -> Bool {
+  claim if @bend.abs() <= pi { result == @is_tucking() }
+
+  @tuck() > 0.0
+}
 
 pub fn Bike.is_folded(self) -> Bool {
   @bend.abs() == pi and @stem_fold == 1.0 and @seat_fold == 1.0
