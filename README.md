@@ -21,6 +21,7 @@ only been tried in Chromium.
 | ← → or A D | Steer |
 | ↓ or S | Brake, and then back up |
 | Space | A burst of pedaling, which pulls the frame straight and shuts its latch, loosely |
+| X or J | Hold to wind up a bounce, and let go to jolt the latches |
 | P or Esc, R, M | Pause, start the day again, mute |
 
 A touch screen gets buttons. Follow the pink dots, and begin to steer a little before a tight corner.
@@ -31,9 +32,12 @@ gauges show each latch's hold, with a needle for the next bump in the way that i
 look along one line, so they can't know that you'll turn, and they foretell no crash.
 
 A crash takes a speed of 400, where a straight bicycle's top speed is 700, so a slow bump doesn't
-jolt. Nor does scraping along a wall, glancing off one or pressing on against one. A straight
-bicycle that's stuck in an alley needs a crash to open its frame, so back up, then steer and burst
-at a wall.
+jolt. Nor does scraping along a wall, glancing off one or pressing on against one.
+
+To choose when a latch goes, bounce. Hold X, J or the Bounce button while the ring round the bicycle
+fills, and let go once the latch says "about to go!". You can't pedal meanwhile, and all three
+latches take the jolt. That's how a straight bicycle gets round an alley's corner. The warning of a
+tight corner is measured along the pink dots, so it can mislead a rider who has left them.
 
 | When this is open | |
 |-|-|
@@ -66,6 +70,30 @@ is in proportion to the speed, up to a jolt of 40, and a curb's is a 25th of it.
 than that, even from one cobble to the next. The proportion is proved for speeds up to 1,000, where
 a burst reaches 960. Finding the ground under the wheel, how hard cobbles and the strip jolt, that
 cobbles jolt once a tile, and that there's no crash without a hit, are only tested.
+
+**A bounce happens only when you let go, once for each wind-up, and with just the strength that you
+wound up.** That's half the ticks wound up, rounded down, and at most 40. It's one jolt, in the tick
+after letting go, and a strength of 0 is no bounce. It's no crash, and doesn't change the speed.
+With a bump or a crash in the same tick it makes one jolt, the hardest of them.
+
+Pedaling does nothing during a wind-up. Steering, braking and backing up work, and bumps and crashes
+jolt without ending it. None can begin during a burst, while the front wheel is up, or in the 60
+ticks after a bounce, and a held key begins one as soon as it can. It's dropped, with no jolt and no
+wait, if a burst begins or the front wheel lifts, even in the tick of letting go. Pausing, leaving
+the window, a canceled touch on Bounce and starting again drop it too.
+
+If the last latch lets go in a bounce's tick, and that tick began at less than 300 forward, the fold
+isn't ideal. Completely folded and with no crash, it ends "The bicycle folded early".
+
+During a wind-up the jolt gauge reads "Bounce", the strength and "let go to jolt", the needles and
+the ring show that strength, and a latch is about to go exactly when that jolt would open it now. A
+bounce has its own sound and call-out, unless a crash or a harder bump shares its tick.
+
+**The advice says when to bounce.** "Tight corner ahead!" replaces the advice about the dots or a
+rattling frame when the dots' next turn inside an alley is within 900. That's measured along the
+dots from their nearest point to the hinge, or the earlier point in a tie. A straight bicycle in an
+alley is told to bounce. "Back clear of the door" replaces the advice to hit the strip when the
+front axle is past the strip and the speed is under 300 forward.
 
 **If a latch says "about to go!", a jolt of the figure shown would open it right now.** That's
 proved of the rule that the gauges use. So is that a latch is about to go exactly when it has
