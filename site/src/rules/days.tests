@@ -1,5 +1,7 @@
 import math { pi }
+import random
 import ./bike { Bike }
+import ./ending { Ending, ending_of }
 import ./geometry { Solid }
 import ./handling { Controls }
 import ./pilot { Pilot }
@@ -196,4 +198,40 @@ test "however it's ridden, the bicycle stays whole and out of the walls" (
         .all(part => ride.town.solids.all(solid => part.capsule.contact(solid) is none))
     }
   }
+}
+
+// The pilot rides, but a seed picks some quarters of a second in which it fumbles the keys. Returns
+// the ending, the ticks left, the sum of the jolts and where the hinge ended up.
+fn fumbled(day: Day, seed: Int) -> (Ending, Int, Int, F64, F64) {
+  var ride = day.ride(), pilot = Pilot { route: day.route(), is_hurried: seed % 2 == 0 }
+  var rng = random.new(seed), fumble: Controls? = none, jolts = 0
+  while ride.outcome() == :riding {
+    if ride.ticks_left % 30 == 0 {
+      (pedal, brake, burst) = (rng.chance(0.7), rng.chance(0.2), rng.chance(0.2))
+      keys = Controls { steer: F64(rng.below(3)) - 1.0, pedal, brake, burst }
+      fumble = if rng.chance(0.12) { keys } else { none }
+    }
+
+    meant = pilot.controls(ride)
+    ride.step(fumble else meant)
+    jolts += ride.jolt
+  }
+
+  hinge = ride.motion.bike.hinge
+  (ending_of(ride), ride.ticks_left, jolts, hinge.x.round(), hinge.y.round())
+}
+
+// These were recorded before there was a bounce.
+test "without a wind-up, a ride goes just as it always did" {
+  (day, seed, recorded) = each(
+    (Day.monday, 2, (Ending.ideal, 3880, 229, 1017.0, -182.0)),
+    (Day.monday, 4, (Ending.ideal, 3435, 262, 1019.0, -183.0)),
+    (Day.tuesday, 1, (Ending.early, 2380, 244, 3781.0, -181.0)),
+    (Day.tuesday, 4, (Ending.unfolded, 2310, 185, 3769.0, -185.0)),
+    (Day.wednesday, 1, (Ending.early, 2880, 212, 4381.0, -181.0)),
+    (Day.wednesday, 3, (Ending.unfolded, 1080, 490, 4344.0, -184.0)),
+    (Day.thursday, 3, (Ending.missed, 0, 280, 682.0, 2284.0)),
+    (Day.friday, 2, (Ending.missed, 0, 238, 4882.0, 2404.0)),
+  )
+  expect fumbled(day, seed) == recorded
 }
