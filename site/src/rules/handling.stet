@@ -14,6 +14,7 @@ pub data Controls {
   pedal: Bool = false,
   brake: Bool = false,
   burst: Bool = false,
+  bounce: Bool = false,
 }
 
 pub data Latches { frame: Latch, stem: Latch, seat: Latch }

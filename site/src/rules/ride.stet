@@ -1,5 +1,5 @@
-// One ride to the station, a tick at a time. Only `Ride.step` can change one, so its claims and the
-// type's hold however the page drives it.
+// One ride to the station, a tick at a time. Only `Ride.step` and `Ride.drop_wind_up` can change
+// one, so their claims and the type's hold however the page drives it.
 import math
 import ./bike { Bike }
 import ./carriage { is_aboard }
@@ -10,6 +10,7 @@ import ./legs { Legs }
 import ./tiles { Ground, is_bump }
 import ./town { Town }
 import ./vector { Vector }
+import ./wind_up { WindUp }
 
 // A burst doesn't do the frame's latch up very well.
 pub const relatched_hold = 20
@@ -22,15 +23,17 @@ const crash_roughness = 1.2
 
 pub type Outcome = riding | boarded | missed
 
-// `jolt` and `has_crashed` describe the latest tick. `slide` counts the ticks since the last latch
-// let go, and is none if one is still shut or there has been a crash.
+// `jolt`, `bounce` and `has_crashed` describe the latest tick. `slide` counts the ticks since the
+// last latch let go, and is none if one is still shut or there has been a crash.
 pub type Ride {
   pub readonly town: Frozen<Town>,
   pub readonly motion: Motion,
   pub readonly latches: Latches,
   pub readonly ticks_left: Int,
   pub readonly legs: Legs = :fresh,
+  pub readonly wind_up: WindUp = :ready,
   pub readonly jolt: Jolt = 0,
+  pub readonly bounce: Jolt = 0,
   pub readonly has_crashed: Bool = false,
   pub readonly slide: Int? = none,
 }
@@ -38,6 +41,9 @@ pub type Ride {
   claim 0 <= @ticks_left <= 255 * ticks_per_second
   claim @latches.hold_up(@motion.bike)
   claim @slide is none or @latches.are_all_open()
+  claim if @wind_up.is_winding() {
+    not @legs.is_bursting() and not @motion.bike.is_front_wheel_up()
+  }
 
 // Returns none if there's no room for the bicycle at the start.
 pub fn Ride.start(
@@ -129,20 +135,31 @@ pub fn Ride.step(edit self, controls: Controls) {
   claim if was_riding { @latches.stem == (old @latches.stem).after(@jolt) }
   claim if was_riding { @latches.seat == (old @latches.seat).after(@jolt) }
 
-  // Nothing jolts but a crash, a curb, a cobble or the yellow strip.
+  // Nothing jolts but a bounce, a crash, a curb, a cobble or the yellow strip.
   spec left = (old self).ground()
-  claim if was_riding and @jolt > 0 { @has_crashed or is_bump(left, @ground()) }
+  claim if was_riding and @jolt != @bounce { @has_crashed or is_bump(left, @ground()) }
 
   // Rolling onto one of those gives its whole jolt, forward or backward, unless it's luggage.
   claim if was_riding and left != @ground() and not @has_crashed and not @motion.bike.is_tucking() {
-    @jolt == jolt_of(@motion.speed, tiles.roughness(left, @ground()))
+    @jolt == max(jolt_of(@motion.speed, tiles.roughness(left, @ground())), @bounce)
+  }
+
+  // A bounce moves nothing and is no crash, and a wind-up takes away only the pedals.
+  spec is_burst = (old @legs).after(controls.burst).is_bursting()
+  spec is_barred = is_burst or old @motion.bike.is_front_wheel_up() or old @wind_up is :waiting(_)
+  spec is_pedaled = controls.pedal and (is_barred or not controls.bounce)
+  spec landed = (old self).move(Controls { ..controls, pedal: is_pedaled }, is_burst)
+  claim if was_riding {
+    identical(@motion, landed.motion)
+      and @has_crashed == (landed.impact >= crash_speed)
+      and @jolt == max((old self).jolt_from(landed), @bounce)
   }
 
   // While the front wheel is up, only a crash jolts.
   claim if was_riding and @motion.bike.is_front_wheel_up() and not @has_crashed { @jolt == 0 }
 
   // No bump jolts harder than the speed makes it, even from one cobble to the next.
-  claim if was_riding and @jolt > 0 and not @has_crashed {
+  claim if was_riding and @jolt != @bounce and not @has_crashed {
     @jolt == jolt_of(@motion.speed, tiles.roughness(left, @ground()))
   }
 
@@ -176,9 +193,16 @@ pub fn Ride.step(edit self, controls: Controls) {
   if @outcome() != :riding { return }
 
   legs = @legs.after(controls.burst)
-  landing = @move(controls, legs.is_bursting())
+  can_wind = not legs.is_bursting() and not @motion.bike.is_front_wheel_up()
+  is_winding = @wind_up.after(controls.bounce, can_wind).0.is_winding()
+  pedal = controls.pedal and not is_winding
+  landing = @move(Controls { ..controls, pedal }, legs.is_bursting())
   has_crashed = landing.impact >= crash_speed
-  jolt = @jolt_from(landing)
+
+  // That move may have lifted the front wheel, which drops a wind-up even as it's let go.
+  can_bounce = can_wind and not landing.motion.bike.is_front_wheel_up()
+  (wound, bounce) = @wind_up.after(controls.bounce, can_bounce)
+  jolt = max(@jolt_from(landing), bounce)
 
   var latches = @latches.after(jolt)
   has_let_go = latches.open_count() > @latches.open_count()
@@ -195,7 +219,19 @@ pub fn Ride.step(edit self, controls: Controls) {
 
   @legs = if has_let_go { legs.startled() } else { legs }
   (@motion, @latches, @jolt, @has_crashed) = (landing.motion, latches, jolt, has_crashed)
+  (@wind_up, @bounce) = (wound, bounce)
   @ticks_left -= 1
+}
+
+// Ends any wind-up with no jolt and no wait, for when the key is lost rather than let go.
+pub fn Ride.drop_wind_up(edit self) {
+  claim if (old self).outcome() == :riding and old @wind_up.is_winding() {
+    identical(self, Ride { ..old self, wind_up: :ready })
+  } else {
+    identical(self, old self)
+  }
+
+  if @outcome() == :riding and @wind_up.is_winding() { @wind_up = :ready }
 }
 
 fn Ride.move(self, controls: Controls, is_bursting: Bool) -> collision.Landing {

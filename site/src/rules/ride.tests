@@ -9,7 +9,7 @@ import ./town { center_of }
 import ./vector { direction, point }
 import ./yard { aimed_at, events_of, facing_house, house_front, tight, yard }
 
-fn holds(ride: Ride) -> (Int, Int, Int) {
+pub fn holds(ride: Ride) -> (Int, Int, Int) {
   (ride.latches.frame.hold(), ride.latches.stem.hold(), ride.latches.seat.hold())
 }
 

@@ -29,7 +29,9 @@ const runway = """
   ,,,,,,,
   """
 
+pub const coasting = Controls {}
 pub const pedaling = Controls { pedal: true }
+pub const winding = Controls { bounce: true }
 
 pub fn at_row(
   row: Int,
