@@ -19,6 +19,11 @@ pub fn ending_of(ride: Ride) -> Ending {
   claim (result == :bumped)
     == (ride.outcome() == :boarded and ride.motion.bike.is_folded() and ride.slide is none)
 
+  // Otherwise a bounce from a crawl has folded it early, however soon it was aboard.
+  claim if ride.outcome() == :boarded and ride.motion.bike.is_folded() and ride.is_from_crawl {
+    result == :early or ride.slide is none
+  }
+
   bike = ride.motion.bike
   if ride.outcome() != :boarded {
     return if has_entered(bike) { :stuck } else { :missed }

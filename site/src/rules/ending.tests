@@ -1,5 +1,12 @@
-import ./handling { Controls }
-import ./runway { at_row, pedaling, ridden }
+import math { pi }
+import ./days { Day }
+import ./handling { Controls, Latches }
+import ./latch { shut_with }
+import ./pilot { Pilot }
+import ./ride { launched }
+import ./runway { at_row, coasting, pedaling, ridden, winding }
+import ./vector { point }
+import ./wind_up { bounced }
 
 test "a ride that boards is told apart by when it folded" {
   expect ending_of(ridden(at_row(7, 80.0, (9, 9, 9)), pedaling)) == :ideal
@@ -15,4 +22,73 @@ test "a brush with the side of the door is forgiven, and a crash into it isn't" 
 test "a bicycle that's left half in the door is stuck, and one on the platform has missed it" {
   expect ending_of(ridden(at_row(7, 70.0, (100, 100, 100)), pedaling)) == :stuck
   expect ending_of(ridden(at_row(7, 70.0, (100, 100, 100)), Controls {})) == :missed
+}
+
+pub fn facing_door(day: Day, distance: F64, latches: Latches) -> Ride {
+  town = day.town()
+  Ride.start(town, point(town.door.x, distance), -pi / 2.0, latches, 30)
+    else panic("there's no room to start")
+}
+
+// The front axle starts past the strip, so nothing jolts on the way to the door.
+pub fn stuck_on_thursday(ticks: Int) -> Ride {
+  loose = Latches { frame: shut_with(30), stem: shut_with(30), seat: shut_with(30) }
+  ridden(facing_door(:thursday, 150.0, loose), pedaling, ticks)
+}
+
+// Pressing on for longer slews the bicycle round in the doorway, so it has to be steered back in.
+test "a rider who's stuck in the door can back out, bounce and scoot aboard, folded early" {
+  stuck = stuck_on_thursday(each(120, 240))
+  expect ending_of(stuck) == :stuck and stuck.latches.seat == :shut(30, 60)
+  backed = ridden(stuck, Controls { brake: true }, 58)
+  var ride = ridden(ridden(backed, Controls { brake: true, bounce: true }, 62), coasting, 1)
+  expect ride.jolt == 31 and ride.latches.are_all_open()
+
+  route = Day.thursday.route()
+  var pilot = Pilot { route, leg: route.last_leg() }
+  while ride.outcome() == :riding { ride.step(pilot.controls(ride)) }
+  expect ending_of(ride) == :early
+}
+
+const only_seat_shut = Latches { frame: :open, stem: :open, seat: :shut(35, 0) }
+
+test "a bounce at speed makes a perfect fold" {
+  var ride = facing_door(:monday, 1200.0, only_seat_shut)
+  while ride.motion.bike.hinge.y > 440.0 { ride.step(pedaling) }
+  ride = bounced(ride, 72, controls: pedaling)
+  expect ride.jolt == 36 and ride.slide == 0 and ride.motion.speed.is_near(350.0, 10.0)
+  expect ending_of(ridden(ride, pedaling)) == :ideal
+}
+
+// Winds up at rest, and lets go in a tick that begins at a speed.
+fn let_go_at(
+  speed: F64,
+  distance: F64,
+  ticks: Int = 80,
+  latches: Latches = only_seat_shut,
+) -> Ride {
+  wound = ridden(facing_door(:monday, distance, latches), winding, ticks)
+  ridden(launched(wound, speed, 0.0), pedaling, 1)
+}
+
+// Pedaling takes the 299 past 300 before that tick is over.
+test "a bounce makes an ideal fold from 300 forward, and from no less however soon it's aboard" {
+  (speed, ending) = each((300.0, Ending.ideal), (299.0, Ending.early))
+  ride = ridden(let_go_at(speed, 150.0), pedaling)
+  expect ride.slide is some(ticks) and ticks <= 240 and ending_of(ride) == ending
+  expect let_go_at(-300.0, 150.0).is_from_crawl
+}
+
+// The front axle is 1 short of the strip.
+test "a slow fold on the strip counts against the rider only if a bounce shares its tick" {
+  loose = Latches { frame: :shut(9, 60), stem: :open, seat: :open }
+  (ticks, is_from_crawl) = each((1, false), (2, true))
+  ride = let_go_at(250.0, 341.0, ticks: ticks, latches: loose)
+  expect ride.jolt == 14 and ride.slide == 0 and ride.is_from_crawl == is_from_crawl
+}
+
+test "a bicycle that was bounced up from a crawl can be pulled straight, and still fold ideally" {
+  early = let_go_at(0.0, 1200.0)
+  expect early.is_from_crawl
+  expect ending_of(ridden(ridden(early, Controls { burst: true }, 1), pedaling)) == :ideal
 }

@@ -18,6 +18,9 @@ pub const relatched_hold = 20
 // In an ideal finish, the last latch lets go no longer than this before the bicycle is aboard.
 pub const longest_ideal_slide: Int = 2 * ticks_per_second
 
+// A bounce that opens the last latch at any less than this, forward, makes no ideal fold.
+pub const slowest_ideal_bounce = 300.0
+
 const jolt_per_speed = 0.04
 const crash_roughness = 1.2
 
@@ -25,6 +28,7 @@ pub type Outcome = riding | boarded | missed
 
 // `jolt`, `bounce` and `has_crashed` describe the latest tick. `slide` counts the ticks since the
 // last latch let go, and is none if one is still shut or there has been a crash.
+// `is_from_crawl` is whether the last latch let go in the tick of a bounce that was too slow.
 pub type Ride {
   pub readonly town: Frozen<Town>,
   pub readonly motion: Motion,
@@ -36,6 +40,7 @@ pub type Ride {
   pub readonly bounce: Jolt = 0,
   pub readonly has_crashed: Bool = false,
   pub readonly slide: Int? = none,
+  pub readonly is_from_crawl: Bool = false,
 }
   claim @motion.bike.is_clear_of(@town.solids)
   claim 0 <= @ticks_left <= 255 * ticks_per_second
@@ -86,10 +91,11 @@ pub fn Ride.is_ideal(self) -> Bool {
   // Two seconds are 240 ticks. The numbers are written out, so that no constant can move them.
   spec bike = @motion.bike
   spec is_parcel = bike.bend.abs() == math.pi and bike.stem_fold == 1.0 and bike.seat_fold == 1.0
-  claim result == (@outcome() == :boarded and is_parcel and @slide is some(ticks) and ticks <= 240)
+  claim result == (@outcome() == :boarded and is_parcel and not @is_from_crawl and @slide is some(ticks) and ticks <= 240)
 
   @outcome() == :boarded
     and @motion.bike.is_folded()
+    and not @is_from_crawl
     and @slide is some(ticks)
     and ticks <= longest_ideal_slide
 }
@@ -190,6 +196,13 @@ pub fn Ride.step(edit self, controls: Controls) {
     }
   }
 
+  // Each fold is judged as its last latch lets go, by the speed that the tick began with.
+  claim if @latches.are_all_open() and not old @latches.are_all_open() {
+    @is_from_crawl == (@bounce > 0 and old @motion.speed < 300.0)
+  } else {
+    @is_from_crawl == old @is_from_crawl
+  }
+
   if @outcome() != :riding { return }
 
   legs = @legs.after(controls.burst)
@@ -215,6 +228,10 @@ pub fn Ride.step(edit self, controls: Controls) {
     0
   } else {
     @slide.map(ticks => ticks + 1)
+  }
+
+  if has_let_go and latches.are_all_open() {
+    @is_from_crawl = bounce > 0 and @motion.speed < slowest_ideal_bounce
   }
 
   @legs = if has_let_go { legs.startled() } else { legs }
