@@ -9,6 +9,7 @@
   --paper: #fff7e3;
   --bike: #12d0bd;
   --amber: #ffc93c;
+  --bounce: #a98bff;
 }
 
 /* A latch has the same color wherever it's shown. */

@@ -10,7 +10,7 @@ const track_length = 36
 const ticks_per_track_point = 5
 const startling_distance = 380.0
 
-pub type Tone = thud | bang | pop | snap | cheer
+pub type Tone = thud | boing | bang | pop | snap | cheer
 
 pub data Callout { key id: Int, place: Vector, text: Text, tone: Tone, born: Int }
 pub data Flock { place: Vector, has_flown: Bool = false }
@@ -71,6 +71,7 @@ fn call_out(ride: Ride, events: [Event]) {
 fn words_for(event: Event, ride: Ride) -> (Text, Tone)? {
   match event {
     :bump(jolt) => ("{jolt}", :thud)
+    :bounce(jolt) => ("Boing! {jolt}", :boing)
     :crash(jolt) => ("Bonk! {jolt}", :bang)
     :opened(name) => ("{name} open!", :pop)
     :relatched => ("Click!", :snap)

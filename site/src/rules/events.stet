@@ -4,6 +4,7 @@ import ./ride { Ride }
 
 pub type Event =
   | bump(Jolt)
+  | bounce(Jolt)
   | crash(Jolt)
   | opened(name: Text)
   | relatched
@@ -15,9 +16,7 @@ pub fn events_between(before: Ride, after: Ride) -> List<Event> {
   var events = List<Event>()
   if before.outcome() != :riding { return events }
 
-  if after.jolt > 0 {
-    events.push(if after.has_crashed { :crash(after.jolt) } else { :bump(after.jolt) })
-  }
+  if after.jolt > 0 { events.push(jolt_event(after)) }
 
   (was, now) = (before.latches, after.latches)
   for (name, then, latch) in [
@@ -33,4 +32,10 @@ pub fn events_between(before: Ride, after: Ride) -> List<Event> {
   if after.outcome() == :boarded { events.push(:boarded) }
   if after.outcome() == :missed { events.push(:missed) }
   events
+}
+
+// A tick has one jolt, which is called a bounce unless there was a crash or a harder bump.
+fn jolt_event(ride: Ride) -> Event {
+  if ride.has_crashed { return :crash(ride.jolt) }
+  if ride.bounce == ride.jolt { :bounce(ride.jolt) } else { :bump(ride.jolt) }
 }

@@ -1,7 +1,8 @@
 import ./days { Day }
 import ./handling { Controls }
-import ./runway { at_row }
-import ./yard { events_of }
+import ./ride { launched }
+import ./runway { at_row, pedaling, ridden, winding }
+import ./yard { events_of, facing_house }
 
 test "two curbs open Monday's frame, and a burst shuts it" {
   var ride = Day.monday.ride(), events = List<Event>()
@@ -29,4 +30,21 @@ test "a missed train is reported once" {
   }
 
   expect events == [Event.missed]
+}
+
+// Winds up at rest, and returns what happens in the tick of letting go, at top speed.
+fn on_letting_go(start: Ride, strength: Int) -> List<Event> {
+  var ride = launched(ridden(start, winding, 2 * strength), 700.0, 0.0)
+  events_of(edit ride, pedaling, 1)
+}
+
+// The front wheel is 2 short of a curb.
+test "a bounce that shares its tick with a curb is called a bounce unless the curb is harder" {
+  (strength, event) = each((27, Event.bump(28)), (28, Event.bounce(28)), (29, Event.bounce(29)))
+  expect on_letting_go(at_row(12, 80.0, (100, 100, 100), behind: 42.0), strength) == [event]
+}
+
+test "a bounce that shares its tick with a crash is called a crash, with the harder jolt" {
+  (strength, jolt) = each((10, 25), (40, 40))
+  expect on_letting_go(facing_house(2.0), strength) == [Event.crash(jolt)]
 }

@@ -10,6 +10,10 @@ pub data Note { voice: Voice, from: F64, to: F64, length: F64, volume: F64, dela
 pub fn notes_for(event: Event, ride: Ride) -> List<Note> {
   match event {
     :bump(jolt) => [slide(:soft, 150.0, 45.0, 0.14, 0.1 + F64(jolt) / 120.0)]
+    :bounce(jolt) => [
+      slide(:soft, 110.0, 440.0, 0.1, 0.1 + F64(jolt) / 200.0),
+      Note { ..slide(:soft, 440.0, 180.0, 0.3, 0.1 + F64(jolt) / 200.0), delay: 0.07 },
+    ]
     :crash(_) => [slide(:harsh, 120.0, 40.0, 0.2, 0.12), slide(:soft, 90.0, 35.0, 0.25, 0.4)]
     :opened(_) => [
       slide(:hollow, 1500.0, 900.0, 0.04, 0.06),

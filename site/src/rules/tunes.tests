@@ -37,3 +37,12 @@ test "each latch rattles aloud at a pitch of its own, as soon as a jolt could op
   expect pitches_heard(40, 40, 39) == [2200.0]
   expect pitches_heard(39, 39, 39).size == 3
 }
+
+test "a bounce is heard, and shares no note's pitches with a bump or a crash" {
+  ride = Day.monday.ride()
+  notes = notes_for(:bounce(each(1, 40)), ride)
+  expect notes.any(note => note.volume >= 0.1)
+  for other in notes_for(:bump(20), ride) + notes_for(:crash(20), ride) {
+    expect notes.all(note => (note.from, note.to) != (other.from, other.to))
+  }
+}

@@ -34,6 +34,7 @@
 }
 
 .thud { fill: #fff; font-size: 42px }
+.boing { fill: var(--bounce) }
 .bang { fill: #ffa23a }
 .pop { fill: #ff8fab }
 .snap { fill: #6fe39a }
