@@ -121,7 +121,7 @@ test "pausing holds the bicycle still, and forgets the keys that were down" {
 test "R starts the day again, from a ride or from the pause" {
   tab = ready_for("Ride Monday")
   start = hinge(tab)
-  for key in ["x", "p"] {
+  for key in ["z", "x", "p"] {
     tab.key_down("up")
     wait(3s)
     tab.key_up("up")

@@ -1,7 +1,7 @@
 // What the player is holding down.
 import ./rules/handling { Controls }
 
-pub type Control = pedal | brake | left | right | burst
+pub type Control = pedal | brake | left | right | burst | bounce
 
 // Keys are known by their place on the keyboard, so that WASD works in any layout.
 pub table control_for(code: Str) -> Control? {
@@ -10,6 +10,7 @@ pub table control_for(code: Str) -> Control? {
   "ArrowLeft" or "KeyA"  => :left
   "ArrowRight" or "KeyD" => :right
   "Space"                => :burst
+  "KeyX" or "KeyJ"       => :bounce
   else                   => none
 }
 
@@ -19,24 +20,33 @@ var held = Map<Text, Control>()
 // A tap that begins and ends between two frames still counts as a burst.
 var is_burst_tapped = false
 
+// A wind-up that's let go still bounces, even if the key is down again by the next frame.
+var is_bounce_let_go = false
+
 pub fn hold(source: Str, control: Control) {
   @held[source] = control
   if control == :burst { @is_burst_tapped = true }
 }
 
-pub fn release(source: Str) { _ = @held.swap_remove(source) }
+pub fn release(source: Str) {
+  control = @held.swap_remove(source)
+  if control == :bounce and not is_held(:bounce) { @is_bounce_let_go = true }
+}
 
 pub fn release_all() {
   @held = Map()
   @is_burst_tapped = false
+  @is_bounce_let_go = false
 }
 
 pub fn is_held(control: Control) -> Bool { @held.any((_, other) => other == control) }
 
 // The controls for the next tick.
-pub fn take_controls() -> Controls {
+pub fn take_controls(is_winding: Bool) -> Controls {
   steer = (if is_held(:right) { 1.0 } else { 0.0 }) - (if is_held(:left) { 1.0 } else { 0.0 })
   burst = is_held(:burst) or @is_burst_tapped
+  bounce = is_held(:bounce) and not (is_winding and @is_bounce_let_go)
   @is_burst_tapped = false
-  Controls { steer, pedal: is_held(:pedal), brake: is_held(:brake), burst }
+  @is_bounce_let_go = false
+  Controls { steer, pedal: is_held(:pedal), brake: is_held(:brake), burst, bounce }
 }

@@ -58,6 +58,7 @@ pub fn hold(source: Str, control: Control) {
 
 pub fn pause() {
   controls.release_all()
+  @ride.drop_wind_up()
   if @is_playing { @phase = :paused }
 }
 
@@ -95,7 +96,7 @@ task play {
 
 fn advance() {
   before = copy @ride
-  @ride.step(if @phase == :title { @pilot.controls(@ride) } else { controls.take_controls() })
+  @ride.step(if @phase == :title { @pilot.controls(@ride) } else { controls.take_controls(@ride.wind_up.is_winding()) })
   events = events_between(before, @ride)
   effects.follow(@ride, events)
   @camera.follow(@ride, tick)

@@ -35,6 +35,9 @@ pub fn lamp(tab: BrowserTab, name: Str) -> Vector {
 
 pub fn hinge(tab: BrowserTab) -> Vector { lamp(tab, "frame") }
 
+// The holds that the gauges show.
+pub fn holds(tab: BrowserTab) -> List<Text> { tab.texts(css(".hold b")) }
+
 // Where the arrow in front of the bicycle points.
 fn course(tab: BrowserTab) -> F64 {
   numbers_in(tab.attribute(css(".heading"), "transform"))[2].to_radians()

@@ -1,11 +1,9 @@
 import test_tabs { BrowserTab, css, role, wait }
-import ../playing { Silence, follow_route, hinge, ready_for }
+import ../playing { Silence, follow_route, hinge, holds, ready_for }
 import ../rules/days { Day }
 import ../sound { Speaker }
 
 with test_tabs, Speaker = Silence {}
-
-fn holds(tab: BrowserTab) -> List<Text> { tab.texts(css(".hold b")) }
 
 fn states(tab: BrowserTab) -> List<Text> { tab.texts(css(".hold small")) }
 
