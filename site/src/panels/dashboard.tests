@@ -136,6 +136,36 @@ test "luggage is shown no jolt, until a burst puts its front wheel down" {
   expect jolt_gauge(tab) == ["Curb jolt", "27", "at this speed"]
 }
 
+test "a wind-up shows its strength, and a latch is about to go once that would open it" {
+  (time, strength, state, left) =
+    each((417ms, 25, "rattling", "13,48,73"), (434ms, 26, "about to go!", ",47,72"))
+  tab = ready_for("Ride Monday")
+  tab.key_down("x")
+  wait(500ms)
+  expect jolt_gauge(tab) == ["Bounce", "30", "let go to jolt"]
+  expect ["frame", "stem", "seat"].all(latch => has_needle_at(tab, latch, 30))
+  tab.key_up("x")
+  tab.set_frame_rate(120)
+  wait(1s)
+  expect jolt_gauge(tab) == ["Curb jolt", "0", "at this speed"]
+
+  tab.key_down("j")
+  wait(time)
+  expect jolt_gauge(tab)[1] == "{strength}" and states(tab) == [state, "tight", "tight"]
+  tab.key_up("j")
+  wait(100ms)
+  expect holds(tab).join(",") == left
+}
+
+test "the gauges show no wind-up once a pause has dropped it" {
+  tab = ready_for("Ride Monday")
+  tab.key_down("x")
+  wait(2s)
+  expect jolt_gauge(tab) == ["Bounce", "40", "let go to jolt"]
+  for _ in 0..2 { tab.press("p") }
+  expect jolt_gauge(tab) == ["Curb jolt", "0", "at this speed"]
+}
+
 test "the width is the handlebars' until the frame swings out, and is set against the door's" {
   tab = ready_for("Ride Monday")
   expect tab.texts(css(".fit b, .fit small")) == ["86", "door is 96"]

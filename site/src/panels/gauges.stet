@@ -38,19 +38,18 @@ view Hold(name: Literal, label: Str, latch: Latch, forecast: Forecast) {
 }
 
 view NextJolt(forecast: Forecast) {
-  label = match forecast {
-    :coming(bump) => "{bump.name} jolt"
-    :clear(_) => "Curb jolt"
-    :wheel_up => "Jolt"
+  (label, note) = match forecast {
+    :coming(bump) => ("{bump.name} jolt", "at this speed")
+    :clear(_) => ("Curb jolt", "at this speed")
+    :bounce(_) => ("Bounce", "let go to jolt")
+    :wheel_up => ("Jolt", "front wheel is up")
   }
 
   <div class="gauge bump">
     <span>{label}</span>
     <b>{forecast.jolt()}</b>
     <div class="bar"><i style.width="{forecast.jolt()}%"></i></div>
-    <small>
-      if forecast is :wheel_up { "front wheel is up" } else { "at this speed" }
-    </small>
+    <small>{note}</small>
   </div>
 }
 

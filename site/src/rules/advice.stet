@@ -11,12 +11,13 @@ const sight = 900.0
 pub data Bump { name: Str, jolt: Jolt }
 
 // What the gauges foretell. With no bump in the way, they show what a curb would do.
-pub type Forecast = coming(Bump) | clear(curb_jolt: Jolt) | wheel_up
+pub type Forecast = coming(Bump) | clear(curb_jolt: Jolt) | bounce(strength: Jolt) | wheel_up
 
 pub fn Forecast.jolt(self) -> Jolt {
   match self {
     :coming(bump) => bump.jolt
     :clear(curb_jolt) => curb_jolt
+    :bounce(strength) => strength
     :wheel_up => 0
   }
 }
@@ -26,7 +27,12 @@ pub fn forecast_for(ride: Ride) -> Forecast {
   claim if ride.motion.bike.is_front_wheel_up() { result.jolt() == 0 }
   claim (result == :wheel_up) == ride.motion.bike.is_front_wheel_up()
 
+  // A wind-up shows its own strength, whatever lies ahead.
+  claim (result is :bounce(_)) == (ride.wind_up is :winding(_))
+  claim if ride.wind_up is :winding(ticks) { result.jolt() == ticks / 2 }
+
   if ride.motion.bike.is_front_wheel_up() { return :wheel_up }
+  if ride.wind_up.is_winding() { return :bounce(ride.wind_up.strength()) }
   if next_bump(ride) is some(bump) { return :coming(bump) }
   :clear(jolt_of(ride.motion.speed, tiles.roughness(:road, :pavement)))
 }
@@ -68,15 +74,16 @@ pub fn is_about_to_go(latch: Latch, forecast: Forecast) -> Bool {
   claim result
     == (latch is :shut(hold, rattled)
       and rattled >= 60
-      and forecast is :coming(bump)
-      and bump.jolt > hold)
+      and ((forecast is :coming(bump) and bump.jolt > hold)
+        or (forecast is :bounce(strength) and strength > hold)))
 
   // It's no false alarm, since a jolt of the figure that's shown would open the latch right now.
   claim if result {
     not latch.is_open() and latch.after(forecast.jolt()).is_open()
   }
 
-  forecast is :coming(bump) and not latch.is_open() and latch.after(bump.jolt).is_open()
+  is_coming = forecast is :coming(_) | :bounce(_)
+  is_coming and not latch.is_open() and latch.after(forecast.jolt()).is_open()
 }
 
 pub table Advice | text: Str {

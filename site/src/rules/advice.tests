@@ -7,7 +7,7 @@ import ./handling { Controls, Latches }
 import ./latch { Hold }
 import ./pilot { Pilot }
 import ./ride { launched }
-import ./runway { at_row, pedaling, ridden }
+import ./runway { at_row, coasting, pedaling, ridden, winding }
 import ./tiles { Tile }
 import ./town { center_of }
 import ./vector { Vector }
@@ -135,6 +135,20 @@ test "a bicycle that an alley keeps hinged keeps its figure" {
   undone = Latches { frame: :open, stem: :open, seat: :open }
   ride = ridden(on_monday(point(4140.0, 2000.0), up_the_map, 400.0, latches: undone), pedaling, 30)
   expect ride.stance() == :hinged and forecast_for(ride) == :coming(Bump { name: "Curb", jolt: 16 })
+}
+
+// The strip is ahead, and would give 28.
+test "during a wind-up, a latch is about to go just if letting go opens it, whatever lies ahead" {
+  (frame, ticks, goes) = each(
+    (Latch.shut(20, 60), 41, false),
+    (Latch.shut(20, 60), 42, true),
+    (Latch.shut(20, 0), 59, false),
+    (Latch.shut(20, 0), 60, true),
+  )
+  start = on_monday(point(1020.0, 800.0), up_the_map, 0.0, latches: Latches { ..tight, frame })
+  ride = launched(ridden(start, winding, ticks), 500.0, 0.0)
+  expect next_bump(ride)?.jolt == 28 and reading(ride).2 == goes
+  expect ridden(ride, coasting, 1).latches.frame.is_open() == goes
 }
 
 fn tile_at(place: Vector) -> (F64, F64) { ((place.x / 120.0).floor(), (place.y / 120.0).floor()) }
