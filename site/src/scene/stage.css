@@ -8,6 +8,10 @@
   stroke-linejoin: round;
 }
 
+.ring { fill: none }
+.ring-track { stroke: var(--ink); stroke-opacity: 0.55; stroke-width: 24 }
+.ring-fill { stroke: var(--bounce); stroke-width: 16 }
+
 .leaving { animation: leave 7s 1.8s cubic-bezier(0.5, 0, 1, 0.8) forwards }
 
 @keyframes leave {

@@ -1,6 +1,7 @@
 // The whole picture, from the camera's point of view.
 import ../game
 import ../rules/ending { is_train_leaving }
+import ../rules/latch { hardest_jolt }
 import ../rules/vector { point }
 import ./bicycle { Bicycle }
 import ./fixtures { Fixtures }
@@ -40,6 +41,7 @@ pub view Stage() {
       <Scenery/>
       if not @is_leaving { <TireTracks/> }
       if game.is_playing { <Heading/> }
+      if game.is_playing and game.ride.wind_up.is_winding() { <Ring/> }
       <Commuter/>
       <Pigeons/>
       if @is_ideal { <Confetti place={point(game.town.door.x, -140.0)}/> }
@@ -74,4 +76,19 @@ view Heading() {
     transform="{translate(@motion.bike.hinge)} rotate({@motion.course.to_degrees().to_fixed(1)})"
     d="M 185 -15 l 16 15 l -16 15 M 225 -11 l 12 11 l -12 11"
   />
+}
+
+// It fills clockwise from the top. It's inside the bicycle's reach, which the camera keeps in view.
+view Ring() {
+  live strength = game.ride.wind_up.strength()
+
+  <g class="ring" transform="{translate(game.ride.motion.bike.hinge)} rotate(-90)">
+    <circle class="ring-track" r="132"/>
+    <circle
+      class="ring-fill"
+      r="132"
+      pathLength={hardest_jolt}
+      stroke-dasharray="{@strength} {hardest_jolt}"
+    />
+  </g>
 }

@@ -93,3 +93,19 @@ test "a rider who stops to line up with the door isn't hidden behind the gauges"
     expect 0.0 < on_screen(tab, point(800.0, 370.0), lamp(tab, name)).y < 370.0 - 105.0
   }
 }
+
+test "a ring follows the bicycle and fills during a wind-up, and goes with the bounce" {
+  tab = ready_for("Ride Monday")
+  expect tab.count(css(".ring")) == 0
+  for key in ["down", "x"] { tab.key_down(key) }
+  for filled in ["18 40", "36 40", "40 40"] {
+    wait(300ms)
+    expect tab.attribute(css(".ring-fill"), "stroke-dasharray") == filled
+    expect tab.attribute(css(".ring-fill"), "pathLength") == "40"
+    expect tab.attribute(css(".ring"), "transform") == "{translate(hinge(tab))} rotate(-90)"
+  }
+
+  tab.key_up("x")
+  wait(100ms)
+  expect tab.count(css(".ring")) == 0
+}
