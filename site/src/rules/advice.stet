@@ -1,6 +1,6 @@
 // What the rider would like to know: what the next bump will do, and what to try now.
 import ./latch { Jolt, Latch, ticks_per_second }
-import ./ride { Ride, jolt_of }
+import ./ride { Ride, jolt_of, slowest_ideal_bounce }
 import ./tiles { Ground }
 import ./town { tile_edges }
 import ./vector { direction, point }
@@ -90,9 +90,10 @@ pub table Advice | text: Str {
   follow         | "Follow the pink dots. The faster you take a curb, the harder it jolts."
   rattling       | "The frame is rattling. A jolt that beats its hold will open it."
   hinged         | "Hinged! Slow and sideways, but it turns on a coin. A burst pulls it straight."
-  wedged         | "A straight bike can't turn in here. Back up, then steer and burst at a wall."
+  wedged         | "A straight bike can't turn in here. Bounce to open the frame."
   luggage        | "It has folded early. A burst will pull it back into a bicycle."
   approach       | "Line up with the door, and hit the yellow strip fast enough to open every latch."
+  back_out       | "Back clear of the door, then bounce to fold up."
   slide          | "Steer it in!"
 }
 
@@ -103,7 +104,12 @@ pub fn advice_for(ride: Ride) -> Advice {
     return if from_door < 500.0 { :slide } else { :luggage }
   }
 
-  if from_door < 1100.0 and not ride.town.is_alley(bike.hinge) { return :approach }
+  if from_door < 1100.0 and not ride.town.is_alley(bike.hinge) {
+    is_crawling = ride.motion.speed < slowest_ideal_bounce
+    is_too_late = is_crawling and ride.town.is_past_strip(bike.front_axle())
+    return if is_too_late { :back_out } else { :approach }
+  }
+
   if frame.is_open() { return :hinged }
   if ride.town.is_alley(bike.front_axle()) { return :wedged }
   if frame.is_rattling() { :rattling } else { :follow }

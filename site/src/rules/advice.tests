@@ -2,15 +2,17 @@ import math { pi }
 import random
 import ./crossing { past_the_line }
 import ./days { Day }
+import ./ending { stuck_on_thursday }
 import ./geometry { Capsule }
 import ./handling { Controls, Latches }
 import ./latch { Hold }
 import ./pilot { Pilot }
-import ./ride { launched }
+import ./ride { holds, launched }
 import ./runway { at_row, coasting, pedaling, ridden, winding }
 import ./tiles { Tile }
 import ./town { center_of }
 import ./vector { Vector }
+import ./wind_up { bounced }
 import ./yard { aimed_at, events_of, tight, yard }
 
 // A straight bicycle in Monday's town, with its front axle at a place.
@@ -216,7 +218,7 @@ test "luggage that's far from the door is told to burst" {
   expect advice_for(ridden(at_row(17, 80.0, (9, 9, 9)), pedaling, 180)) == :luggage
 }
 
-test "a rider who straightens up in an alley is told how to get out, and it works" {
+test "a rider who straightens up in an alley is told that it can't turn, and can crash out" {
   var ride = Day.monday.ride(), pilot = Pilot { route: Day.monday.route() }
   while not ride.town.is_alley(ride.motion.bike.hinge) { ride.step(pilot.controls(ride)) }
   ride = ridden(ridden(ride, Controls { burst: true }, 1), pedaling, 30)
@@ -235,15 +237,20 @@ fn after_burst(ride: Ride) -> Ride {
   ridden(ridden(ride, Controls { burst: true }, 1), Controls {}, 95)
 }
 
-// Backs up and charges a few times, and steers or bursts only if the advice says to.
-fn is_freed_by_advice(start: Ride, side: F64) -> Bool {
-  words = advice_for(start).text
-  charge = Controls {
-    pedal: true,
-    steer: if words.contains("steer") { side } else { 0.0 },
-    burst: words.contains("burst"),
+// Bounces if the advice says to, and lets go when the frame is about to go.
+fn is_freed_by_advice(start: Ride) -> Bool {
+  var ride = copy start
+  for _ in 0..80 {
+    ride.step(Controls { bounce: advice_for(start).text.contains("Bounce") })
+    if reading(ride).2 { break }
   }
 
+  ridden(ride, coasting, 1).latches.frame.is_open()
+}
+
+// Backs up a few times, and then steers and bursts at a wall.
+fn is_freed_by_crashing(start: Ride, side: F64) -> Bool {
+  charge = Controls { pedal: true, steer: side, burst: true }
   var ride = copy start
   for _ in 0..5 {
     for tick in 0..300 {
@@ -265,7 +272,7 @@ test "the advice gets a straight bicycle out of a short stretch of Thursday's to
 
   ride = after_burst(ride)
   expect advice_for(ride) == :wedged
-  expect is_freed_by_advice(ride, each(-1.0, 1.0))
+  expect is_freed_by_advice(ride) and is_freed_by_crashing(ride, each(-1.0, 1.0))
 }
 
 test "wherever a burst leaves a straight bicycle in an alley, the advice gets it out" {
@@ -278,8 +285,37 @@ test "wherever a burst leaves a straight bicycle in an alley, the advice gets it
     straightened = after_burst(ride)
     if advice_for(straightened) != :wedged { continue }
     times_wedged += 1
-    expect is_freed_by_advice(straightened, -1.0) and is_freed_by_advice(straightened, 1.0)
+    expect is_freed_by_advice(straightened)
+    expect is_freed_by_crashing(straightened, -1.0) and is_freed_by_crashing(straightened, 1.0)
   }
 
   expect times_wedged > 0
+}
+
+test "a bicycle that's wedged at Monday's first corner bounces round, with no backing or crash" {
+  latches = Latches { frame: :shut(20, 60), stem: :shut(60, 0), seat: :shut(80, 0) }
+  turning = Controls { pedal: true, steer: 1.0 }
+  wedged = ridden(on_monday(point(3660.0, 2300.0), up_the_map, 0.0, latches: latches), turning, 240)
+  expect advice_for(wedged).text == "A straight bike can't turn in here. Bounce to open the frame."
+
+  var ride = bounced(wedged, 42, controls: turning)
+  expect holds(wedged) == (20, 60, 80) and holds(ride) == (0, 50, 70)
+  expect events_of(edit ride, turning, 120).is_empty() and ride.motion.bike.rear_axle().x > 3720.0
+}
+
+test "a rider who's stuck in the door is told to back clear and bounce" {
+  ride = stuck_on_thursday(each(120, 240))
+  expect advice_for(ride).text == "Back clear of the door, then bounce to fold up."
+}
+
+// The strip runs from y = 240 to 120.
+test "the advice to hit the strip goes only once the axle is past it, at under 300 forward" {
+  (y, speed, advice) = each(
+    (119.0, 299.0, Advice.back_out),
+    (119.0, -200.0, Advice.back_out),
+    (119.0, 300.0, Advice.approach),
+    (121.0, 0.0, Advice.approach),
+    (300.0, 0.0, Advice.approach),
+  )
+  expect advice_for(on_monday(point(1020.0, y), up_the_map, speed)) == advice
 }

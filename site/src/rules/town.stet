@@ -85,6 +85,11 @@ pub fn Town.ground_at(self, place: Vector) -> Ground {
   @tile(column, row).ground
 }
 
+// Whether a place is on the train's side of the yellow strip.
+pub fn Town.is_past_strip(self, place: Vector) -> Bool {
+  @rows.find_where(line => line.has(:strip)) is some(row) and cell_of(place).1 < row
+}
+
 // Whether a plot has houses all round it, so that no street touches it.
 pub fn Town.is_backland(self, plot: Bounds) -> Bool {
   ring = plot.grown(tile_size / 2.0)
