@@ -50,10 +50,11 @@ view Departures() {
 }
 
 view Coach() {
+  live route = game.day.route()
   live text = if game.phase == :ready {
     "Pedal when you're ready. The clock is waiting for you."
   } else {
-    advice_for(game.ride).text
+    advice_for(game.ride, @route).text
   }
 
   <p class="coach" role="status">{@text}</p>

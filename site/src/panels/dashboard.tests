@@ -1,4 +1,4 @@
-import test_tabs { BrowserTab, css, role, wait }
+import test_tabs { BrowserTab, becomes_true, css, role, wait }
 import ../playing { Silence, follow_route, hinge, holds, ready_for }
 import ../rules/days { Day }
 import ../sound { Speaker }
@@ -78,6 +78,23 @@ test "no latch is about to go across Monday's square, and the needles show what 
   wait(1s)
   expect holds(tab) == ["1", "28", "53"] and states(tab) == ["rattling", "rattling", "tight"]
   expect jolt_gauge(tab) == ["Curb jolt", "36", "at this speed"] and has_needle_at(tab, "frame", 36)
+}
+
+test "a straight bicycle is warned of the alley's corner as it crosses Monday's square" {
+  tab = bursting_at(4s)
+  wait(1100ms)
+  expect tab.has_text(role(:status), "The frame is rattling.")
+  wait(200ms)
+  expect tab.texts(role(:status)) == ["Tight corner ahead! Bounce to open the frame."]
+}
+
+test "the warning of a corner goes by the dots of the day that's being ridden" {
+  tab = ready_for(css(".day-thursday"))
+  tab.key_down("up")
+  expect becomes_true(12s, () => hinge(tab).x > 4500.0)
+  tab.press("space")
+  expect becomes_true(1s, () => tab.has_text(role(:status), "Tight corner ahead!"))
+  expect 4680.0 <= hinge(tab).x < 4780.0
 }
 
 test "a frame that a burst shuts in good time is about to go, and does" {

@@ -1,12 +1,16 @@
 // What the rider would like to know: what the next bump will do, and what to try now.
 import ./latch { Jolt, Latch, ticks_per_second }
 import ./ride { Ride, jolt_of, slowest_ideal_bounce }
+import ./route { Route }
 import ./tiles { Ground }
 import ./town { tile_edges }
 import ./vector { direction, point }
 
 // How far ahead of the front axle the gauges look.
 const sight = 900.0
+
+// How far along the dots a tight corner is announced.
+const corner_warning = 900.0
 
 pub data Bump { name: Str, jolt: Jolt }
 
@@ -89,6 +93,7 @@ pub fn is_about_to_go(latch: Latch, forecast: Forecast) -> Bool {
 pub table Advice | text: Str {
   follow         | "Follow the pink dots. The faster you take a curb, the harder it jolts."
   rattling       | "The frame is rattling. A jolt that beats its hold will open it."
+  corner         | "Tight corner ahead! Bounce to open the frame."
   hinged         | "Hinged! Slow and sideways, but it turns on a coin. A burst pulls it straight."
   wedged         | "A straight bike can't turn in here. Bounce to open the frame."
   luggage        | "It has folded early. A burst will pull it back into a bicycle."
@@ -97,7 +102,7 @@ pub table Advice | text: Str {
   slide          | "Steer it in!"
 }
 
-pub fn advice_for(ride: Ride) -> Advice {
+pub fn advice_for(ride: Ride, route: Route) -> Advice {
   (bike, frame) = (ride.motion.bike, ride.latches.frame)
   from_door = (bike.hinge - point(ride.town.door.x, 0.0)).length()
   if ride.stance() == :luggage {
@@ -112,6 +117,9 @@ pub fn advice_for(ride: Ride) -> Advice {
 
   if frame.is_open() { return :hinged }
   if ride.town.is_alley(bike.front_axle()) { return :wedged }
+
+  to_corner = route.distance_to_turn(bike.hinge, turn => ride.town.is_alley(turn))
+  if to_corner is some(distance) and distance <= corner_warning { return :corner }
   if frame.is_rattling() { :rattling } else { :follow }
 }
 

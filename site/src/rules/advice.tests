@@ -21,6 +21,8 @@ fn on_monday(axle: Vector, course: F64, speed: F64, latches: Latches = tight) ->
   launched(ride else panic("there's no room to start"), speed, 0.0)
 }
 
+fn advice_on(ride: Ride, day: Day = :monday) -> Advice { advice_for(ride, day.route()) }
+
 const up_the_map = -pi / 2.0
 
 test "the jolt that's foretold is the one that comes" {
@@ -100,7 +102,7 @@ test "a frame that's wedged against a wall is never about to go" {
     expect not reading(ride).2 and ride.latches.frame == :shut(2, 60)
   }
 
-  expect advice_for(ride) == :wedged and reading(ride).1 > 2
+  expect advice_on(ride) == :wedged and reading(ride).1 > 2
 }
 
 // The car stands 4 beyond the curb, and the tire sticks out 38 ahead of its axle.
@@ -207,7 +209,7 @@ test "anywhere on any day, the gauges foretell just what the front wheel would r
 test "Monday's advice follows the ride" {
   var ride = Day.monday.ride(), pilot = Pilot { route: Day.monday.route() }, given = List<Advice>()
   while ride.outcome() == :riding {
-    if given.last() != advice_for(ride) { given.push(advice_for(ride)) }
+    if given.last() != advice_on(ride) { given.push(advice_on(ride)) }
     ride.step(pilot.controls(ride))
   }
 
@@ -215,14 +217,14 @@ test "Monday's advice follows the ride" {
 }
 
 test "luggage that's far from the door is told to burst" {
-  expect advice_for(ridden(at_row(17, 80.0, (9, 9, 9)), pedaling, 180)) == :luggage
+  expect advice_on(ridden(at_row(17, 80.0, (9, 9, 9)), pedaling, 180)) == :luggage
 }
 
 test "a rider who straightens up in an alley is told that it can't turn, and can crash out" {
   var ride = Day.monday.ride(), pilot = Pilot { route: Day.monday.route() }
   while not ride.town.is_alley(ride.motion.bike.hinge) { ride.step(pilot.controls(ride)) }
   ride = ridden(ridden(ride, Controls { burst: true }, 1), pedaling, 30)
-  expect advice_for(ride) == :wedged
+  expect advice_on(ride) == :wedged
 
   for _ in 0..2 {
     if ride.latches.frame.is_open() { break }
@@ -238,10 +240,10 @@ fn after_burst(ride: Ride) -> Ride {
 }
 
 // Bounces if the advice says to, and lets go when the frame is about to go.
-fn is_freed_by_advice(start: Ride) -> Bool {
+fn is_freed_by_advice(start: Ride, day: Day) -> Bool {
   var ride = copy start
   for _ in 0..80 {
-    ride.step(Controls { bounce: advice_for(start).text.contains("Bounce") })
+    ride.step(Controls { bounce: advice_on(start, day: day).text.contains("Bounce") })
     if reading(ride).2 { break }
   }
 
@@ -249,13 +251,13 @@ fn is_freed_by_advice(start: Ride) -> Bool {
 }
 
 // Backs up a few times, and then steers and bursts at a wall.
-fn is_freed_by_crashing(start: Ride, side: F64) -> Bool {
+fn is_freed_by_crashing(start: Ride, day: Day, side: F64) -> Bool {
   charge = Controls { pedal: true, steer: side, burst: true }
   var ride = copy start
   for _ in 0..5 {
     for tick in 0..300 {
       ride.step(if tick < 180 { Controls { brake: true } } else { charge })
-      if advice_for(ride) != :wedged { return true }
+      if advice_on(ride, day: day) != :wedged { return true }
     }
   }
 
@@ -271,8 +273,8 @@ test "the advice gets a straight bicycle out of a short stretch of Thursday's to
   }
 
   ride = after_burst(ride)
-  expect advice_for(ride) == :wedged
-  expect is_freed_by_advice(ride) and is_freed_by_crashing(ride, each(-1.0, 1.0))
+  expect advice_on(ride, day: :thursday) == :wedged and is_freed_by_advice(ride, :thursday)
+  expect is_freed_by_crashing(ride, :thursday, each(-1.0, 1.0))
 }
 
 test "wherever a burst leaves a straight bicycle in an alley, the advice gets it out" {
@@ -283,10 +285,10 @@ test "wherever a burst leaves a straight bicycle in an alley, the advice gets it
     ride.step(pilot.controls(ride))
     if ride.ticks_left % 24 != 0 or not ride.town.is_alley(ride.motion.bike.hinge) { continue }
     straightened = after_burst(ride)
-    if advice_for(straightened) != :wedged { continue }
+    if advice_on(straightened, day: day) != :wedged { continue }
     times_wedged += 1
-    expect is_freed_by_advice(straightened)
-    expect is_freed_by_crashing(straightened, -1.0) and is_freed_by_crashing(straightened, 1.0)
+    expect is_freed_by_advice(straightened, day)
+    expect [-1.0, 1.0].all(side => is_freed_by_crashing(straightened, day, side))
   }
 
   expect times_wedged > 0
@@ -296,7 +298,7 @@ test "a bicycle that's wedged at Monday's first corner bounces round, with no ba
   latches = Latches { frame: :shut(20, 60), stem: :shut(60, 0), seat: :shut(80, 0) }
   turning = Controls { pedal: true, steer: 1.0 }
   wedged = ridden(on_monday(point(3660.0, 2300.0), up_the_map, 0.0, latches: latches), turning, 240)
-  expect advice_for(wedged).text == "A straight bike can't turn in here. Bounce to open the frame."
+  expect advice_on(wedged).text == "A straight bike can't turn in here. Bounce to open the frame."
 
   var ride = bounced(wedged, 42, controls: turning)
   expect holds(wedged) == (20, 60, 80) and holds(ride) == (0, 50, 70)
@@ -305,7 +307,7 @@ test "a bicycle that's wedged at Monday's first corner bounces round, with no ba
 
 test "a rider who's stuck in the door is told to back clear and bounce" {
   ride = stuck_on_thursday(each(120, 240))
-  expect advice_for(ride).text == "Back clear of the door, then bounce to fold up."
+  expect advice_on(ride).text == "Back clear of the door, then bounce to fold up."
 }
 
 // The strip runs from y = 240 to 120.
@@ -317,5 +319,61 @@ test "the advice to hit the strip goes only once the axle is past it, at under 3
     (121.0, 0.0, Advice.approach),
     (300.0, 0.0, Advice.approach),
   )
-  expect advice_for(on_monday(point(1020.0, y), up_the_map, speed)) == advice
+  expect advice_on(on_monday(point(1020.0, y), up_the_map, speed)) == advice
+}
+
+// Monday's dots run along y = 3060, and turn in the open at x = 3660, 840 from the alley's corner.
+// The third place is 100 from both legs, and so 940 from that corner or 740.
+test "a tight corner is announced from 900 along the dots, and a tie takes the earlier point" {
+  (x, y, advice) = each(
+    (3599.0, 3060.0, Advice.follow),
+    (3600.0, 3060.0, Advice.corner),
+    (3560.0, 2960.0, Advice.follow),
+    (3561.0, 2960.0, Advice.corner),
+  )
+  expect advice_on(on_monday(point(x + 100.0, y), 0.0, 0.0)) == advice
+}
+
+test "a frame that's open already gets no warning of a corner" {
+  hinged = on_monday(point(3760.0, 3060.0), 0.0, 0.0, latches: Latches { ..tight, frame: :open })
+  expect advice_on(hinged) == :hinged
+}
+
+// The slow way is to lay a dot every 20, and count 45 of them on from the first that's nearest.
+fn is_corner_near_by_counting(ride: Ride, route: Route) -> Bool {
+  var dots = List<Vector>()
+  for leg in 0..=route.last_leg() {
+    (from, line) = (route.points[leg], route.points[leg + 1] - route.points[leg])
+    for along in 0..line.length().to_int_clamped() by 20 {
+      dots.push(from + line / line.length() * F64(along))
+    }
+  }
+
+  gaps = dots.map(dot => (dot - ride.motion.bike.hinge).length())
+  nearest = gaps.find(gaps.min() else panic("there are no dots")) else panic("there are no dots")
+  for i in max(nearest, 1)..=min(nearest + 45, dots.size - 2) {
+    is_turn = dots[i] - dots[i - 1] != dots[i + 1] - dots[i]
+    if is_turn and ride.town.is_alley(dots[i]) { return true }
+  }
+
+  false
+}
+
+// The places are on the dots' own grid, so that counting is exact.
+test "all over every town, a tight corner is announced just where counting the dots finds one" {
+  set_time_limit(120s)
+  day = each(Day.all)
+  (town, route) = (day.town(), day.route())
+  var warnings = 0
+  for x in 60..town.column_count() * 120 by 80 {
+    for y in 60..town.row_count() * 120 by 80 {
+      ride = Ride.start(town, point(F64(x), F64(y)), 0.0, tight, 10) else continue
+      advice = advice_for(ride, route)
+      if advice is not :follow | :corner { continue }
+      expect (advice == :corner) == is_corner_near_by_counting(ride, route)
+      if advice == :corner { warnings += 1 }
+    }
+  }
+
+  expect warnings > 0
 }

@@ -28,3 +28,21 @@ pub fn Route.ahead(self, leg: Int, place: Vector, distance: F64) -> Vector {
 
   here
 }
+
+// How far it is along the route to the next turn that counts, from the route's nearest point to a
+// place. Of two points that are equally near, that's the earlier.
+pub fn Route.distance_to_turn(self, place: Vector, counts: fn(Vector) -> Bool) -> F64? {
+  var nearest = 0
+  for leg in 1..=@last_leg() {
+    if @distance_from(leg, place) < @distance_from(nearest, place) { nearest = leg }
+  }
+
+  var here = @nearest_on(nearest, place), distance = 0.0
+  for turn in @points[nearest + 1..@points.size - 1] {
+    distance += (turn - here).length()
+    if counts(turn) { return distance }
+    here = turn
+  }
+
+  none
+}
