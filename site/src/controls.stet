@@ -39,6 +39,8 @@ pub fn release_all() {
   @is_bounce_let_go = false
 }
 
+pub fn held_by(source: Str) -> Control? { @held.get(source) }
+
 pub fn is_held(control: Control) -> Bool { @held.any((_, other) => other == control) }
 
 // The controls for the next tick.

@@ -56,6 +56,12 @@ pub fn hold(source: Str, control: Control) {
   @phase = :riding
 }
 
+// A touch that the browser cancels wasn't let go, so it mustn't bounce.
+pub fn cancel(source: Str) {
+  if controls.held_by(source) == :bounce { @ride.drop_wind_up() }
+  controls.release(source)
+}
+
 pub fn pause() {
   controls.release_all()
   @ride.drop_wind_up()

@@ -56,7 +56,7 @@
 }
 
 @media (orientation: portrait) {
-  .bottom { grid-template: "coach coach" "gauges gauges" "steering pedals" / 1fr 1fr }
+  .bottom { grid-template: "coach coach" "gauges gauges" "steering pedals" / 2fr 3fr }
 }
 
 @media (max-width: 700px), (max-height: 500px) {

@@ -12,6 +12,7 @@ pub view SteeringPad() {
 
 pub view PedalPad() {
   <div class="pad pedals">
+    <Thumb control={:bounce} label="Bounce">"Bounce"</Thumb>
     <Thumb control={:brake} label="Brake">"Brake"</Thumb>
     <Thumb control={:burst} label="Burst">"Burst"</Thumb>
     <Thumb control={:pedal} label="Pedal">"Pedal"</Thumb>
@@ -28,7 +29,7 @@ view Thumb(control: Control, label: Str, children: view()) {
     on.pointerdown={game.hold("finger {event.id}", control)}
     on.pointermove={}
     on.pointerup={controls.release("finger {event.id}")}
-    on.pointercancel={controls.release("finger {event.id}")}
+    on.pointercancel={game.cancel("finger {event.id}")}
     on.contextmenu={event.prevent_default()}
   >
     children()

@@ -1,5 +1,5 @@
 import test_tabs { BrowserTab, becomes_true, css, open_blank_tab, wait }
-import ../playing { hinge }
+import ../playing { hinge, holds }
 import ../rules/advice { Advice }
 import ../rules/camera { dashboard_depth }
 import ../rules/vector { point }
@@ -37,6 +37,40 @@ test "a thumb that slides off, or whose touch is canceled, doesn't leave a butto
   tab.finger_down("Brake", 10.0, 10.0)
   tab.cancel_touch()
   expect tab.count(css(".thumb.held")) == 0
+}
+
+test "a finger that's lifted from Bounce jolts, and one whose touch is canceled doesn't" {
+  tab = phone(390, 800)
+  tab.finger_down("Bounce", 10.0, 10.0)
+  wait(500ms)
+  expect tab.texts(css(".clock, .bump b")) == ["49.5", "30"]
+  tab.cancel_touch()
+  wait(100ms)
+  expect holds(tab) == ["40", "75", "100"] and tab.count(css(".ring, .thumb.held")) == 0
+
+  tab.finger_down("Bounce", 10.0, 10.0)
+  wait(500ms)
+  tab.finger_up()
+  wait(100ms)
+  expect holds(tab) == ["25", "60", "85"]
+}
+
+test "every button suits a thumb, holds its word and covers nothing, on any phone" {
+  set_time_limit(120s)
+  tab = phone(390, 800)
+  for (width, height) in [
+    (320, 568), (360, 700), (430, 930), (568, 320), (667, 375), (701, 400), (720, 360), (932, 430),
+  ] {
+    tab.resize(width, height)
+    thumbs = tab.bounding_boxes(css(".thumb"))
+    panels = tab.bounding_boxes(css(".departures, .corner, .coach, .gauges, .bicycle"))
+    expect thumbs.size == 6 and not tab.overflows_horizontally(css(".thumb"))
+    for i, box in thumbs {
+      expect box.width >= 56.0 and box.height >= 48.0
+      expect box.x >= 0.0 and box.x + box.width <= F64(width) and box.y + box.height <= F64(height)
+      expect not (panels + thumbs[..i]).any(other => other.overlaps(box))
+    }
+  }
 }
 
 test "nothing on the dashboard overlaps or leaves a phone's screen, either way up" {
