@@ -59,7 +59,8 @@
   .bottom { grid-template: "coach coach" "gauges gauges" "steering pedals" / 2fr 3fr }
 }
 
-@media (max-width: 700px), (max-height: 500px) {
+@media (max-width: 700px), (max-height: 500px),
+  (any-pointer: coarse) and (orientation: landscape) and (width < 800px) {
   .dashboard { inset: 0.4rem }
   .departures { padding: 0.4rem 0.6rem 0.2rem }
   .departures h1 { font-size: 0.7rem }

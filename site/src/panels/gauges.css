@@ -52,7 +52,8 @@
   to { translate: 1px -0.5px }
 }
 
-@media (max-width: 1000px) {
+@media (max-width: 1000px),
+  (any-pointer: coarse) and (orientation: landscape) and (max-width: 1080px) {
   .gauges {
     grid-template-columns: repeat(3, 1fr) 1.5fr 1fr 1fr;
     column-gap: 0.7rem;
@@ -65,4 +66,11 @@
 @media (max-width: 700px) {
   /* The first column has to hold "front wheel is up". */
   .gauges { grid-template-columns: minmax(4.75rem, 1fr) 1fr 1fr; column-gap: 0.5rem }
+}
+
+/* Between the thumb pads, six gauges in a row are too narrow for their words to be on one line. */
+@media (any-pointer: coarse) and (orientation: landscape) and (700px < width < 800px) {
+  .gauges { grid-template-columns: repeat(3, 1fr) 1.55fr 1.15fr 0.9fr; column-gap: 0.6rem }
+  .gauge { font-size: 0.65rem }
+  .gauge small { min-height: 2.4em; white-space: normal }
 }

@@ -112,4 +112,27 @@ test "the smallest phone has room to say that the front wheel is up" {
   for key in ["up", "left", "space"] { tab.key_down(key) }
   expect becomes_true(15s, () => tab.is_visible("front wheel is up"))
   expect not tab.overflows_horizontally(css(".bump"))
+
+  // So have the narrowest screens of the other layouts.
+  for (width, height) in [(701, 400), (800, 370), (1001, 768), (1081, 768)] {
+    tab.resize(width, height)
+    expect not tab.overflows_horizontally(css(".gauge"))
+  }
+}
+
+test "on any phone, \"about to go!\" and the wind-up's words stay in their own gauges" {
+  set_time_limit(120s)
+  tab = phone(390, 800)
+  tab.finger_down("Pedal", 10.0, 10.0)
+  wait(2s)
+  tab.finger_down("Bounce", 10.0, 10.0, finger: 2)
+  wait(500ms)
+  expect tab.is_visible("about to go!") and tab.is_visible("let go to jolt")
+  for (width, height) in [
+    (720, 360), (320, 568), (568, 320), (667, 375), (701, 400), (701, 520), (800, 370), (800, 600),
+    (844, 390),
+  ] {
+    tab.resize(width, height)
+    expect not tab.overflows_horizontally(css(".gauge"))
+  }
 }
