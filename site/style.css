@@ -34,6 +34,10 @@ main { position: fixed; inset: 0; overflow: hidden }
 .ticket > * { margin: 0 }
 .ticket button { font-weight: 700 }
 
+@media (max-height: 360px) {
+  .ticket { gap: 0.5rem; padding-block: 0.6rem }
+}
+
 kbd {
   min-width: 1.7rem;
   padding: 0.15rem 0.4rem;

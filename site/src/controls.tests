@@ -92,3 +92,13 @@ test "there's no wait after a wind-up that a pause dropped" {
   wait(100ms)
   expect tab.texts(css(".callout")) == ["Boing! 18"]
 }
+
+test "the title and the pause screen name the keys that bounce, even in a narrow window" {
+  tab = ready_for("Ride Monday")
+  tab.resize(320, 568)
+  for button in ["Pause", "Timetable"] {
+    tab.click(button)
+    expect tab.texts(css(".help > :last-child :is(kbd, dd)")) == ["X", "J", "Bounce"]
+    expect not tab.overflows_horizontally(css(".ticket"))
+  }
+}
