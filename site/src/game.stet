@@ -102,7 +102,13 @@ task play {
 
 fn advance() {
   before = copy @ride
-  @ride.step(if @phase == :title { @pilot.controls(@ride) } else { controls.take_controls(@ride.wind_up.is_winding()) })
+  @ride.step(
+    if @phase == :title {
+      @pilot.controls(@ride)
+    } else {
+      controls.take_controls(@ride.wind_up.is_winding())
+    }
+  )
   events = events_between(before, @ride)
   effects.follow(@ride, events)
   @camera.follow(@ride, tick)

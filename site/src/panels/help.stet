@@ -8,6 +8,7 @@ pub view Help() {
     <div><dt><kbd>"Space"</kbd></dt><dd>"Burst"</dd></div>
     <div><dt><kbd>"X"</kbd><kbd>"J"</kbd></dt><dd>"Bounce"</dd></div>
   </dl>
+
   // A phone has no use for the keys above, but it shows this.
   <p class="tip">"Hold Bounce to wind up, and let go to jolt the latches."</p>
 }

@@ -91,7 +91,12 @@ pub fn Ride.is_ideal(self) -> Bool {
   // Two seconds are 240 ticks. The numbers are written out, so that no constant can move them.
   spec bike = @motion.bike
   spec is_parcel = bike.bend.abs() == math.pi and bike.stem_fold == 1.0 and bike.seat_fold == 1.0
-  claim result == (@outcome() == :boarded and is_parcel and not @is_from_crawl and @slide is some(ticks) and ticks <= 240)
+  claim result
+    == (@outcome() == :boarded
+      and is_parcel
+      and not @is_from_crawl
+      and @slide is some(ticks)
+      and ticks <= 240)
 
   @outcome() == :boarded
     and @motion.bike.is_folded()
@@ -159,6 +164,11 @@ pub fn Ride.step(edit self, controls: Controls) {
     identical(@motion, landed.motion)
       and @has_crashed == (landed.impact >= crash_speed)
       and @jolt == max((old self).jolt_from(landed), @bounce)
+  }
+
+  // No bounce comes unasked, while the key is held, or twice from one wind-up.
+  claim if was_riding and @bounce > 0 {
+    old @wind_up.is_winding() and not controls.bounce and not @wind_up.is_winding()
   }
 
   // While the front wheel is up, only a crash jolts.
