@@ -55,6 +55,17 @@ test "a finger that's lifted from Bounce jolts, and one whose touch is canceled 
   expect holds(tab) == ["25", "60", "85"]
 }
 
+test "with X held as well, only a touch that's canceled on Bounce drops the wind-up" {
+  (button, strength) = each(("Bounce", "6"), ("Steer left", "36"))
+  tab = phone(390, 800)
+  tab.key_down("x")
+  tab.finger_down(button, 10.0, 10.0)
+  wait(500ms)
+  tab.cancel_touch()
+  wait(100ms)
+  expect tab.texts(css(".bump b")).first() == strength and holds(tab) == ["40", "75", "100"]
+}
+
 test "every button suits a thumb, holds its word and covers nothing, on any phone" {
   set_time_limit(120s)
   tab = phone(390, 800)

@@ -1,4 +1,5 @@
 import ./days { Day }
+import ./events { Event, events_between }
 import ./handling { Controls }
 import ./ride { Ride, holds }
 import ./runway { at_row, coasting, pedaling, ridden, winding }
@@ -53,6 +54,7 @@ test "a bounce and a curb in the same tick are one jolt, and a tick apart they'r
   near_curb = ridden(Day.monday.ride(), pedaling, 216)
   together = bounced(near_curb, 9, controls: pedaling)
   expect together.bounce == 4 and together.jolt == 28 and holds(together) == (26, 61, 86)
+  expect events_between(near_curb, together) == [Event.bump(28)]
 
   sooner = bounced(near_curb, 8, controls: pedaling)
   on_curb = ridden(sooner, pedaling, 1)
