@@ -48,9 +48,9 @@ tight corner is measured along the pink dots, so it can mislead a rider who has 
 
 There are five days, and the door gets narrower through the week. Each day has three stars: for
 catching the train, for having time to spare, and for an ideal fold. That means boarding completely
-folded, within two seconds of the last latch letting go, and with no crash from then on. Those are
-seconds on the station's clock, which slows with everything else for the last slide. The browser
-keeps your stars and best times.
+folded, within two seconds of the last latch letting go, and with no crash from then on. A bounce
+can open that latch, but not from a crawl. The seconds are those on the station's clock, which slows
+with everything else for the last slide. The browser keeps your stars and best times.
 
 ## The rules
 
@@ -62,14 +62,15 @@ however hard. Any other jolt wears its hold down by half of that jolt, rounded d
 below 1. That each rattle is seen and sounded, and that the page runs 120 ticks a second, are only
 tested.
 
-**Only curbs, cobbles, crashes and the yellow strip jolt.** It's proved that any jolt but a crash's
-comes from the front wheel crossing a curb, meeting a cobble or rolling onto the strip, so a lawn
-gives none. It's also proved that rolling onto one of those from other ground gives its whole jolt,
-forward or backward, unless the bicycle crashes in that tick or is folding into luggage. That jolt
-is in proportion to the speed, up to a jolt of 40, and a curb's is a 25th of it. No bump is harder
-than that, even from one cobble to the next. The proportion is proved for speeds up to 1,000, where
-a burst reaches 960. Finding the ground under the wheel, how hard cobbles and the strip jolt, that
-cobbles jolt once a tile, and that there's no crash without a hit, are only tested.
+**Only curbs, cobbles, crashes, bounces and the yellow strip jolt.** It's proved that any jolt but a
+crash's or a bounce's comes from the front wheel crossing a curb, meeting a cobble or rolling onto
+the strip, so a lawn gives none. It's also proved that rolling onto one of those from other ground
+gives its whole jolt, forward or backward, unless the bicycle crashes or bounces harder in that
+tick, or is folding into luggage. That jolt is in proportion to the speed, up to a jolt of 40, and a
+curb's is a 25th of it. No bump is harder than that, even from one cobble to the next. The
+proportion is proved for speeds up to 1,000, where a burst reaches 960. Finding the ground under the
+wheel, how hard cobbles and the strip jolt, that cobbles jolt once a tile, and that there's no crash
+without a hit, are only tested.
 
 **A bounce happens only when you let go, once for each wind-up, and with just the strength that you
 wound up.** That's half the ticks wound up, rounded down, and at most 40. It's one jolt, in the tick
@@ -80,26 +81,33 @@ Pedaling does nothing during a wind-up. Steering, braking and backing up work, a
 jolt without ending it. None can begin during a burst, while the front wheel is up, or in the 60
 ticks after a bounce, and a held key begins one as soon as it can. It's dropped, with no jolt and no
 wait, if a burst begins or the front wheel lifts, even in the tick of letting go. Pausing, leaving
-the window, a canceled touch on Bounce and starting again drop it too.
+the window, a canceled touch on Bounce and starting again drop it too. If several keys or fingers
+hold it, it's let go with the last of them.
 
-If the last latch lets go in a bounce's tick, and that tick began at less than 300 forward, the fold
-isn't ideal. Completely folded and with no crash, it ends "The bicycle folded early".
+When a bounce comes and how strong it is are proved for whole rides on any day, by a watcher that
+keeps its own count. It's proved for every tick that a wind-up changes the move only by taking away
+the pedals, and that a bounce changes neither the move nor whether it's a crash. That the page tells
+the ride of each key, finger and interruption is only tested. So is that rides without a wind-up go
+as they did before there was a bounce, on eight that were recorded then.
 
-During a wind-up the jolt gauge reads "Bounce", the strength and "let go to jolt", the needles and
-the ring show that strength, and a latch is about to go exactly when that jolt would open it now. A
-bounce has its own sound and call-out, unless a crash or a harder bump shares its tick.
+During a wind-up the jolt gauge reads "Bounce", the strength and "let go to jolt", and the needles
+and the ring show that strength. A bounce has its own sound and call-out, unless a crash or a harder
+bump shares its tick. It's proved that the gauges are given that strength, and the rest is only
+tested.
 
 **The advice says when to bounce.** "Tight corner ahead!" replaces the advice about the dots or a
 rattling frame when the dots' next turn inside an alley is within 900. That's measured along the
 dots from their nearest point to the hinge, or the earlier point in a tie. A straight bicycle in an
 alley is told to bounce. "Back clear of the door" replaces the advice to hit the strip when the
-front axle is past the strip and the speed is under 300 forward.
+front axle is past the strip and the speed is under 300 forward. The advice is only tested, and the
+warning of a corner against a slow version on every day's map.
 
 **If a latch says "about to go!", a jolt of the figure shown would open it right now.** That's
 proved of the rule that the gauges use. So is that a latch is about to go exactly when it has
-rattled for its half second, a bump has been found in the way, and that bump's jolt beats its hold.
-Otherwise it says "tight", "rattling" or "open". That the page draws those words, the figure and the
-needles is only tested.
+rattled for its half second, and the coming jolt beats its hold. During a wind-up that's the bounce,
+whatever lies ahead, and at other times it takes a bump that's been found in the way. Otherwise it
+says "tight", "rattling" or "open". That the page draws those words, the figure and the needles is
+only tested.
 
 A bump is in the way if the front wheel, going straight on in the way that it's rolling, would reach
 it within 900, before meeting anything solid. A bump is reached by the axle, and anything solid by
@@ -136,13 +144,13 @@ A latch that flies open ends a burst, which can leave the frame bent and the rid
 only tested.
 
 **The drawn shape is the shape that collides.** The bicycle and its rider are one list of rounded
-rods, which both the picture and the walls use. Shadows, sparks and the arrow on the ground aren't
-part of it. Every move is checked for overlaps and refused if it has one. It's proved that no ride
-gets round that check, that it tries every part against every solid within reach, and that in a tick
-the hinge moves at most 16 and each end of every part at most 32. That's too short to get through
-anything, though a part can clip a corner between two ticks. Whether a rod overlaps a solid is only
-tested, against a slow version. So is that no part sticks out of reach, that nothing solid is less
-than 32 thick, and that no move is refused in the open.
+rods, which both the picture and the walls use. Shadows, sparks, and the arrow and the ring on the
+ground aren't part of it. Every move is checked for overlaps and refused if it has one. It's proved
+that no ride gets round that check, that it tries every part against every solid within reach, and
+that in a tick the hinge moves at most 16 and each end of every part at most 32. That's too short to
+get through anything, though a part can clip a corner between two ticks. Whether a rod overlaps a
+solid is only tested, against a slow version. So is that no part sticks out of reach, that nothing
+solid is less than 32 thick, and that no move is refused in the open.
 
 The picture is only tested. The outlines are read back from the page through a whole ride, with the
 frame straight, bent and folded up, and the stem and the seat up, falling and down. Solids are read
@@ -159,11 +167,14 @@ it go exactly when the rider is aboard, or time is up and no part is across the 
 That the page follows that rule, that the door is the only way in, and that it lets through a
 bicycle that's a little narrower than it but not one that's a little wider, are only tested.
 
-**An ideal fold is aboard, completely folded, within two seconds and with no crash.** It's proved
-that a fold is ideal exactly then, where two seconds are 240 ticks, and that those are counted one
-by one from the tick in which the last latch lets go. A crash in that very tick spoils it too. It's
-also proved that any crash since the last latch let go makes a complete fold "Bundled aboard",
-however far from the door it was.
+**An ideal fold is aboard, completely folded, within two seconds, with no crash, and not bounced
+from a crawl.** It's proved that a fold is ideal exactly then, where two seconds are 240 ticks, and
+that those are counted one by one from the tick in which the last latch lets go. A crash in that
+very tick spoils it too. It's also proved that any crash since the last latch let go makes a
+complete fold "Bundled aboard", however far from the door it was. So is that a fold is from a crawl
+exactly when its last latch lets go in a bounce's tick that began at less than 300 forward, even if
+a bump in that tick was harder. Aboard, completely folded and with no crash, that ends "The bicycle
+folded early".
 
 **A star is never lost.** It's proved that each star is given for just what it asks, that the time
 to spare is rounded to a figure that's enough for the second star exactly when that's won, and that
