@@ -214,6 +214,7 @@ pub fn Ride.step(edit self, controls: Controls) {
   }
 
   if @outcome() != :riding { return }
+  prove @ticks_left > 0  // Without this, the prover needs a long search.
 
   legs = @legs.after(controls.burst)
   can_wind = not legs.is_bursting() and not @motion.bike.is_front_wheel_up()
