@@ -36,8 +36,9 @@ jolt. Nor does scraping along a wall, glancing off one or pressing on against on
 
 To choose when a latch goes, bounce. Hold X, J or the Bounce button while the ring round the bicycle
 fills, and let go once the latch says "about to go!". You can't pedal meanwhile, and all three
-latches take the jolt. That's how a straight bicycle gets round an alley's corner. The warning of a
-tight corner is measured along the pink dots, so it can mislead a rider who has left them.
+latches take the jolt. A tight latch has to be worn loose first, so it takes more than one. That's
+how a straight bicycle gets round an alley's corner. The warning of a tight corner is measured along
+the pink dots, so it can mislead a rider who has left them.
 
 | When this is open | |
 |-|-|
