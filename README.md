@@ -51,7 +51,8 @@ There are five days, and the door gets narrower through the week. Each day has t
 catching the train, for having time to spare, and for an ideal fold. That means boarding completely
 folded, within two seconds of the last latch letting go, and with no crash from then on. A bounce
 can open that latch, but not from a crawl. The seconds are those on the station's clock, which slows
-with everything else for the last slide. The browser keeps your stars and best times.
+with everything else for the last slide. The browser keeps your stars and best times. A day's best
+is your quickest perfect fold, or your quickest catch until you have one.
 
 ## The rules
 
@@ -176,6 +177,19 @@ complete fold "Bundled aboard", however far from the door it was. So is that a f
 exactly when its last latch lets go in a bounce's tick that began at less than 300 forward, even if
 a bump in that tick was harder. Aboard, completely folded and with no crash, that ends "The bicycle
 folded early".
+
+**A day's best time is that of your quickest perfect fold, or of your quickest catch if you have
+none, whatever order you rode them in.** A perfect fold is a ride that ends "A perfect fold". The
+day's first replaces its best even with less time to spare, and after that only a quicker perfect
+fold does. A missed train counts for nothing. The timetable shows that time. So does the result
+card, which says "Your best perfect fold is" in place of "Your best is" once the day has one.
+
+The second star still goes by the quickest catch, however it ended. So a day can have that star
+beside a best time that's too slow for it.
+
+**A logbook that's already saved opens with the same times.** One from before perfect folds came
+first can't tell which ride set a day's time. If that day has had a perfect fold, its saved time
+counts as that fold's.
 
 **A star is never lost.** It's proved that each star is given for just what it asks, that the time
 to spare is rounded to a figure that's enough for the second star exactly when that's won, and that
