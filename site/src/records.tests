@@ -20,7 +20,8 @@ test "a whole ride by the keys is scored, saved and followed by the next day" {
   tab = with_saved(`{"days": {"monday": {"ticks_to_spare": 4200, "is_ideal": false}}}`)
   tab.click(css(".day-monday"))
 
-  // A late start costs this ride the star that the saved one has.
+  // A late start costs this ride the star that the saved one has. The day keeps that star, though
+  // this ride becomes its best.
   tab.set_frame_rate(10)
   tab.press("left")
   wait(5s)
@@ -30,7 +31,7 @@ test "a whole ride by the keys is scored, saved and followed by the next day" {
   expect tab.is_visible("A perfect fold") and tab.count(css(".bicycle.leaving")) == 1
   expect tab.count(css(".goals .won")) == 2
   expect tab.has_text(css(".goals li:not(.won)"), "Have 27 seconds to spare")
-  expect tab.texts(css(".times")) == ["{clock} seconds to spare. Your best is 35.0."]
+  expect tab.texts(css(".times")) == ["{clock} seconds to spare. Your best is {clock}."]
 
   // Monday's door is at 1020, and is 96 wide.
   expect tab.attribute(css(".train > :nth-child(2 of .body)"), "x") == "1068"
@@ -39,7 +40,8 @@ test "a whole ride by the keys is scored, saved and followed by the next day" {
   expect tab.texts(role(:heading)) == ["Tuesday: The Hedge Maze"]
   tab.reload()
   expect stars(tab, "monday") == "3 of 3 stars" and stars(tab, "tuesday") == "0 of 3 stars"
-  expect tab.texts(css(".day-monday small")) == ["35.0 s spare"] and tab.is_visible("Ride Tuesday")
+  expect tab.texts(css(".day-monday small")) == ["{clock} s spare"]
+    and tab.is_visible("Ride Tuesday")
 }
 
 test "a ride is saved as it ends, under its own day, beside what another tab saved meanwhile" {

@@ -5,9 +5,8 @@ import ./days { Day }
 import ./latch { ticks_per_second }
 import ./ride { Ride }
 
-// A train that was caught. As a day's best, its two halves may come from different rides.
+// A train that was caught.
 pub data Catch { ticks_to_spare: u16, is_ideal: Bool }
-Catch is Json
 
 pub fn catch_of(ride: Ride) -> Catch? {
   claim (result is none) == (ride.outcome() != :boarded)
@@ -41,31 +40,75 @@ pub proof fn shown_time_decides_star(day: Day, caught: Catch) {
   claim has_star(day, caught, :brisk) == (tenths_shown(caught.ticks_to_spare) >= 10 * day.brisk)
 }
 
+// What's kept of a day. `ticks_to_spare` is its quickest catch's, and `ideal_ticks_to_spare` is its
+// quickest ideal fold's. Older logbooks don't have the second, so the first stands in for it.
+pub data Entry { ticks_to_spare: u16, is_ideal: Bool, ideal_ticks_to_spare: u16? = none }
+  where ideal_ticks_to_spare is not some(ticks) or (is_ideal and ticks <= ticks_to_spare)
+
+Entry is Json
+
 // The keys are the days' names.
-pub data Logbook { days: Map<Text, Catch> = Map() }
+pub data Logbook { days: Map<Text, Entry> = Map() }
 pub Logbook is Json
 
-pub fn Logbook.best(self, day: Day) -> Catch? { @days.get(day.name) }
+// The day's quickest ideal fold, or else its quickest catch.
+pub fn Logbook.best(self, day: Day) -> Catch? {
+  // A day that an older version saved keeps its time, as an ideal fold's if it has had one.
+  claim if @days.get(day.name) is some(saved) and saved.ideal_ticks_to_spare is none {
+    result == Catch { ticks_to_spare: saved.ticks_to_spare, is_ideal: saved.is_ideal }
+  }
+
+  entry = try @days.get(day.name)
+  Catch {
+    ticks_to_spare: entry.ideal_ticks_to_spare else entry.ticks_to_spare,
+    is_ideal: entry.is_ideal,
+  }
+}
+
+// What the day's stars go by, whose two halves may come from different rides. The best ride won't
+// do, since a slow ideal fold would then take away the star for time to spare.
+pub fn Logbook.earned(self, day: Day) -> Catch? {
+  // A day never lacks a star that its best ride would have.
+  claim every star: Star {
+    has_star(day, result, star) or not has_star(day, @best(day), star)
+  }
+
+  entry = try @days.get(day.name)
+  Catch { ticks_to_spare: entry.ticks_to_spare, is_ideal: entry.is_ideal }
+}
 
 pub fn Logbook.enter(edit self, day: Day, caught: Catch) {
   // No star is ever lost, and none is given that wasn't earned.
   claim every star: Star {
-    has_star(day, @best(day), star)
-      == (has_star(day, (old self).best(day), star) or has_star(day, caught, star))
+    has_star(day, @earned(day), star)
+      == (has_star(day, (old self).earned(day), star) or has_star(day, caught, star))
   }
 
-  // The best time is the better of the old one and this one.
-  spec record = (old self).best(day)?.ticks_to_spare else 0
-  claim @best(day) is some(best) and best.ticks_to_spare == max(record, caught.ticks_to_spare)
+  // The quickest catch is the better of the old one and this one.
+  spec record = (old self).earned(day)?.ticks_to_spare else 0
+  claim @earned(day) is some(all) and all.ticks_to_spare == max(record, caught.ticks_to_spare)
 
-  claim every other: Day { other == day or @best(other) == (old self).best(other) }
+  // An ideal fold outranks any other ride, and otherwise the quicker one is the best.
+  spec held = (old self).best(day) else caught
+  spec is_quicker = caught.ticks_to_spare > held.ticks_to_spare
+  spec is_better = if caught.is_ideal == held.is_ideal { is_quicker } else { caught.is_ideal }
+  claim @best(day) == if is_better { caught } else { held }
 
-  before = @best(day) else caught
-  @days[day.name] = Catch {
+  claim every other: Day {
+    other == day or @days.get(other.name) == (old @days).get(other.name)
+  }
+
+  before = @earned(day) else caught
+  rival = @best(day) else caught
+  best = if rank(caught) > rank(rival) { caught } else { rival }
+  @days[day.name] = Entry {
     ticks_to_spare: max(before.ticks_to_spare, caught.ticks_to_spare),
-    is_ideal: before.is_ideal or caught.is_ideal,
+    is_ideal: best.is_ideal,
+    ideal_ticks_to_spare: if best.is_ideal { best.ticks_to_spare } else { none },
   }
 }
+
+fn rank(caught: Catch) -> (Bool, u16) { (caught.is_ideal, caught.ticks_to_spare) }
 
 // The first day whose train hasn't been caught, or else Monday.
 pub fn Logbook.next_day(self) -> Day { Day.all.first_where(day => @best(day) is none) else :monday }

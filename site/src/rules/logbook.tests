@@ -19,11 +19,64 @@ test "stars that are already saved are found under each day's name" {
   }
 }
 
-test "a day's best keeps the fastest ride and the ideal one" {
+test "a day's best is its quickest ideal ride, and its stars keep the fastest ride too" {
   var logbook = Logbook {}
   logbook.enter(:monday, Catch { ticks_to_spare: 100, is_ideal: true })
   logbook.enter(:monday, Catch { ticks_to_spare: 900, is_ideal: false })
   logbook.enter(:monday, Catch { ticks_to_spare: 500, is_ideal: false })
-  expect logbook.best(:monday) == Catch { ticks_to_spare: 900, is_ideal: true }
+  expect logbook.best(:monday) == Catch { ticks_to_spare: 100, is_ideal: true }
+  expect logbook.earned(:monday) == Catch { ticks_to_spare: 900, is_ideal: true }
   expect logbook.next_day() == :tuesday
+}
+
+// A logbook as it was saved before perfect folds came first.
+fn saved_before(days: [(Day, Catch)]) -> Logbook {
+  entries = days.map(
+    ((
+      day,
+      caught,
+    )) => "\"{day.name}\": \{\"ticks_to_spare\": {caught.ticks_to_spare}, \"is_ideal\": {caught.is_ideal}}"
+  )
+  json.decode<Logbook>(`{"days": {` + entries.join(",") + "}}")
+}
+
+test "an older logbook opens with the same times and stars" (monday: Catch, friday: Catch) {
+  logbook = saved_before([(:monday, monday), (:friday, friday)])
+  expect logbook.best(:monday) == monday and logbook.earned(:monday) == monday
+  expect logbook.best(:friday) == friday and logbook.earned(:friday) == friday
+}
+
+// An older logbook's day counts as one more ride.
+test "each day's best and stars agree with a list of every ride" (
+  saved: (Day, Catch),
+  rides: List<(Day, Catch)>,
+) {
+  var logbook = saved_before([saved])
+  for (day, caught) in rides {
+    logbook.enter(day, caught)
+    logbook = json.decode<Logbook>(json.encode(logbook))
+  }
+
+  var history = copy rides
+  history.push(saved)
+  for day in Day.all {
+    catches = history.filter(ride => ride.0 == day).map(ride => ride.1)
+    folds = catches.filter(caught => caught.is_ideal)
+    contenders = if folds.is_empty() { catches } else { folds }
+    expect logbook.best(day) == contenders.max_by(caught => caught.ticks_to_spare)
+    for star in Star.all {
+      expect has_star(day, logbook.earned(day), star)
+        == catches.any(caught => has_star(day, caught, star))
+    }
+  }
+}
+
+test "an entry is damaged if its ideal fold beats its quickest catch, or it had no such fold" {
+  (is_ideal, ticks, is_sound) = each((true, 900, true), (true, 901, false), (false, 900, false))
+  text = json.fill(
+    `{"days": {"monday": {"ticks_to_spare": 900, "is_ideal": ?, "ideal_ticks_to_spare": ?}}}`,
+    is_ideal,
+    ticks,
+  )
+  expect (json.try_decode<Logbook>(text) is not none) == is_sound
 }
