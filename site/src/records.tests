@@ -31,7 +31,8 @@ test "a whole ride by the keys is scored, saved and followed by the next day" {
   expect tab.is_visible("A perfect fold") and tab.count(css(".bicycle.leaving")) == 1
   expect tab.count(css(".goals .won")) == 2
   expect tab.has_text(css(".goals li:not(.won)"), "Have 27 seconds to spare")
-  expect tab.texts(css(".times")) == ["{clock} seconds to spare. Your best is {clock}."]
+  expect tab.texts(css(".times"))
+    == ["{clock} seconds to spare. Your best perfect fold is {clock}."]
 
   // Monday's door is at 1020, and is 96 wide.
   expect tab.attribute(css(".train > :nth-child(2 of .body)"), "x") == "1068"

@@ -4,7 +4,6 @@ import widgets/shortcuts
 import ../game
 import ../keyboard
 import ../records
-import ../rules/advice { seconds_text }
 import ../rules/ending { ending_of }
 import ../rules/logbook { catch_of }
 import ./help { Help }
@@ -43,12 +42,7 @@ pub view Result() {
     <p>{@ending.story}</p>
     if @caught is some(caught) {
       <Goals day={game.day} caught={caught}/>
-      <p class="times">
-        "{seconds_text(caught.ticks_to_spare)} seconds to spare."
-        if records.logbook.best(game.day) is some(best) {
-          " Your best is {seconds_text(best.ticks_to_spare)}."
-        }
-      </p>
+      <p class="times">{records.logbook.times_text(game.day, caught)}</p>
     }
     <div class="row">
       if @caught is not none and game.day.next() is some(next) {

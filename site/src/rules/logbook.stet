@@ -1,6 +1,6 @@
 // The stars that a ride earns, and the best of each day.
 import json { Json }
-import ./advice { tenths_shown }
+import ./advice { seconds_text, tenths_shown }
 import ./days { Day }
 import ./latch { ticks_per_second }
 import ./ride { Ride }
@@ -109,6 +109,14 @@ pub fn Logbook.enter(edit self, day: Day, caught: Catch) {
 }
 
 fn rank(caught: Catch) -> (Bool, u16) { (caught.is_ideal, caught.ticks_to_spare) }
+
+// What the result card says of a catch that has been entered.
+pub fn Logbook.times_text(self, day: Day, caught: Catch) -> Text {
+  spare = "{seconds_text(caught.ticks_to_spare)} seconds to spare."
+  best = @best(day) else return spare
+  title = if best.is_ideal { "Your best perfect fold" } else { "Your best" }
+  "{spare} {title} is {seconds_text(best.ticks_to_spare)}."
+}
 
 // The first day whose train hasn't been caught, or else Monday.
 pub fn Logbook.next_day(self) -> Day { Day.all.first_where(day => @best(day) is none) else :monday }

@@ -80,3 +80,67 @@ test "an entry is damaged if its ideal fold beats its quickest catch, or it had 
   )
   expect (json.try_decode<Logbook>(text) is not none) == is_sound
 }
+
+fn perfect(seconds: u16) -> Catch { Catch { ticks_to_spare: seconds * 120, is_ideal: true } }
+
+// Any other ending that catches the train.
+fn flawed(seconds: u16) -> Catch { Catch { ticks_to_spare: seconds * 120, is_ideal: false } }
+
+// Enters a ride, and returns what its card says.
+fn card(edit logbook: Logbook, day: Day, caught: Catch) -> Text {
+  logbook.enter(day, caught)
+  logbook.times_text(day, caught)
+}
+
+test "a first perfect fold replaces a quicker ride, and only a quicker perfect fold replaces it" {
+  var logbook = saved_before([(:monday, flawed(35)), (:friday, flawed(40))])
+  for (caught, text) in [
+    (perfect(29), "29.0 seconds to spare. Your best perfect fold is 29.0."),
+    (flawed(31), "31.0 seconds to spare. Your best perfect fold is 29.0."),
+    (perfect(28), "28.0 seconds to spare. Your best perfect fold is 29.0."),
+    (perfect(30), "30.0 seconds to spare. Your best perfect fold is 30.0."),
+  ] {
+    expect card(edit logbook, :monday, caught) == text
+  }
+
+  expect Day.all.filter_map(day => logbook.best(day)) == [perfect(30), flawed(40)]
+}
+
+test "until a day has a perfect fold, its best is its quickest catch" {
+  var logbook = Logbook {}
+  for (caught, text) in [
+    (flawed(12), "12.0 seconds to spare. Your best is 12.0."),
+    (flawed(20), "20.0 seconds to spare. Your best is 20.0."),
+    (flawed(15), "15.0 seconds to spare. Your best is 20.0."),
+    (perfect(10), "10.0 seconds to spare. Your best perfect fold is 10.0."),
+  ] {
+    expect card(edit logbook, :tuesday, caught) == text
+  }
+}
+
+test "four rides leave the same best in each of their 24 orders" {
+  var logbook = Logbook {}, left: List<Catch> = [flawed(12), flawed(20), flawed(15), perfect(10)]
+  for i in [each(0..4), each(0..3), each(0..2), 0] { logbook.enter(:tuesday, left.remove(i)) }
+  expect logbook.best(:tuesday) == perfect(10)
+}
+
+test "an older logbook's time counts as its perfect fold's, even after a quicker ride" {
+  var logbook = saved_before([(:friday, perfect(25))])
+  for (caught, text) in [
+    (flawed(30), "30.0 seconds to spare. Your best perfect fold is 25.0."),
+    (perfect(26), "26.0 seconds to spare. Your best perfect fold is 26.0."),
+  ] {
+    expect card(edit logbook, :friday, caught) == text
+  }
+}
+
+// Monday's second star takes 27 seconds.
+test "a quick ride earns the second star, before or after a slow perfect fold" {
+  var logbook = Logbook {}
+  for caught in each([flawed(35), perfect(20)], [perfect(20), flawed(35)]) {
+    logbook.enter(:monday, caught)
+  }
+
+  expect logbook.best(:monday) == perfect(20)
+  expect Star.all.all(star => has_star(:monday, logbook.earned(:monday), star))
+}
