@@ -101,3 +101,63 @@ test "a time that's just short of the second star isn't shown as enough for it" 
   expect stars(tab, "monday") == "1 of 3 stars"
   expect tab.texts(css(".day-monday small")) == ["26.9 s spare"]
 }
+
+// Tuesday's quickest catch had 30.0 to spare, and its quickest perfect fold 10.0.
+const slow_fold = `{"ticks_to_spare": 3600, "is_ideal": true, "ideal_ticks_to_spare": 1200}`
+
+test "the timetable shows a slow perfect fold's time, beside the star that a quicker ride won" {
+  tab = with_saved(`{"days": {"tuesday": ` + slow_fold + "}}")
+  expect tab.texts(css(".timetable small")) == ["", "10.0 s spare", "", "", ""]
+  expect stars(tab, "tuesday") == "3 of 3 stars"
+}
+
+// Following Friday's dots ends "The bicycle folded early", with about 20 seconds to spare.
+fn fold_early_on_friday(tab: BrowserTab) -> Text {
+  follow_route(tab, Day.friday.route(), () => tab.count(css(".train.leaving")) == 1)
+  clock = tab.texts(css(".clock"))[0]
+  wait(1200ms)
+  expect tab.is_visible("The bicycle folded early")
+    and clock.to_float() is some(spare)
+    and spare > 15.0
+  clock
+}
+
+test "a quicker ride leaves the perfect fold of an older logbook as the best" {
+  set_time_limit(240s)
+  tab = with_saved(`{"days": {"friday": {"ticks_to_spare": 1800, "is_ideal": true}}}`)
+  expect tab.texts(css(".day-friday small")) == ["15.0 s spare"]
+  tab.click(css(".day-friday"))
+  clock = fold_early_on_friday(tab)
+  expect tab.texts(css(".times")) == ["{clock} seconds to spare. Your best perfect fold is 15.0."]
+  tab.reload()
+  expect tab.texts(css(".day-friday small")) == ["15.0 s spare"]
+}
+
+test "a quicker ride leaves a perfect fold that this tab hasn't heard of as the best" {
+  set_time_limit(240s)
+  tab = ready_for(css(".day-friday"))
+  entry = `{"ticks_to_spare": 1800, "is_ideal": true, "ideal_ticks_to_spare": 1800}`
+  tab.store(:local, "logbook", `{"days": {"friday": ` + entry + "}}", is_heard: false)
+  clock = fold_early_on_friday(tab)
+  expect tab.texts(css(".times")) == ["{clock} seconds to spare. Your best perfect fold is 15.0."]
+  tab.reload()
+  expect tab.texts(css(".day-friday small")) == ["15.0 s spare"]
+}
+
+// The ride takes 23.4 seconds, so a late start has the clock run out in the doorway.
+test "a missed train shows no time, and leaves the best as it was" {
+  set_time_limit(240s)
+  tab = with_saved(`{"days": {"tuesday": ` + slow_fold + "}}")
+  for (ending, delay) in [("Missed it", 50s), ("Stuck in the door", 26800ms)] {
+    tab.set_frame_rate(10)
+    tab.click(css(".day-tuesday"))
+    tab.press("down")
+    wait(delay)
+    follow_route(tab, Day.tuesday.route(), () => tab.count(css(".heading")) == 0)
+    wait(1200ms)
+    expect tab.is_visible(ending) and tab.count(css(".times")) == 0
+    tab.key_up("up")
+    tab.click("Timetable")
+    expect tab.texts(css(".day-tuesday small")) == ["10.0 s spare"]
+  }
+}
