@@ -110,6 +110,32 @@ pub fn Logbook.enter(edit self, day: Day, caught: Catch) {
 
 fn rank(caught: Catch) -> (Bool, u16) { (caught.is_ideal, caught.ticks_to_spare) }
 
+// A day's best after any rides on any days, in words that no order comes into. The page never runs
+// this.
+pub fn best_after(rides: [(Day, Catch)], day: Day) -> Catch? {
+  claim is_best_of(result, rides, day)
+
+  var logbook = Logbook {}
+  for at, (ridden, caught) in rides {
+    invariant is_best_of(logbook.best(day), rides[..at], day)
+
+    logbook.enter(ridden, caught)
+  }
+
+  logbook.best(day)
+}
+
+// The best is one of the day's own rides. It's an ideal fold if any was, and no ride of its kind
+// was quicker.
+spec fn is_best_of(best: Catch?, rides: [(Day, Catch)], day: Day) -> Bool {
+  some(held) = best else return every ride in rides { ride.0 != day }
+  rides.has((day, held)) and every ride in rides {
+    if ride.0 == day and (ride.1.is_ideal or not held.is_ideal) {
+      ride.1.is_ideal == held.is_ideal and ride.1.ticks_to_spare <= held.ticks_to_spare
+    }
+  }
+}
+
 // What the result card says of a catch that has been entered.
 pub fn Logbook.times_text(self, day: Day, caught: Catch) -> Text {
   spare = "{seconds_text(caught.ticks_to_spare)} seconds to spare."
