@@ -184,20 +184,23 @@ day's first replaces its best even with less time to spare, and after that only 
 fold does. A missed train counts for nothing. The timetable shows that time. So does the result
 card, which says "Your best perfect fold is" in place of "Your best is" once the day has one.
 
-The second star still goes by the quickest catch, however it ended. So a day can have that star
-beside a best time that's too slow for it.
+That's proved for any rides entered in an empty logbook, and so is which ride is the best after one
+more is entered in any logbook. What the timetable and the card show is only tested.
 
 **A logbook that's already saved opens with the same times.** One from before perfect folds came
 first can't tell which ride set a day's time. If that day has had a perfect fold, its saved time
-counts as that fold's.
+counts as that fold's. That's proved of a day once it has been read, and reading the older text is
+only tested.
 
-**A star is never lost.** It's proved that each star is given for just what it asks, that the time
-to spare is rounded to a figure that's enough for the second star exactly when that's won, and that
-entering a ride in the logbook keeps every star and the best time, adds just the stars that the ride
-earned, and leaves the other days alone. The compiler checks that the page saves nothing but by
-entering a ride or muting. That a ride is entered under its own day and saved as it ends, beside
-whatever another tab has saved, is only tested. So is that a saved logbook counts as empty if it
-can't be read, or has even one damaged entry.
+**A star is never lost.** The second star goes by the day's quickest catch, however it ended, so a
+day can have that star beside a best time that's too slow for it. It's proved that each star is
+given for just what it asks, that a ride's time to spare is rounded to a figure that's enough for
+the second star exactly when that ride wins it, and that entering a ride in the logbook keeps every
+star, adds just the stars that the ride earned, and leaves the other days alone. The compiler checks
+that the page saves nothing but by entering a ride or muting. That the timetable draws those stars,
+and that a ride is entered under its own day and saved as it ends, beside whatever another tab has
+saved, are only tested. So is that a saved logbook counts as empty if it can't be read, or has even
+one damaged entry.
 
 It's proved that the door gets narrower each day. The tests also show that every way to a train has
 to turn inside an alley, that no straight bicycle fits across an alley's corner or crossroads, and
