@@ -184,8 +184,8 @@ day's first replaces its best even with less time to spare, and after that only 
 fold does. A missed train counts for nothing. The timetable shows that time. So does the result
 card, which says "Your best perfect fold is" in place of "Your best is" once the day has one.
 
-That's proved for any rides entered in an empty logbook, and so is which ride is the best after one
-more is entered in any logbook. What the timetable and the card show is only tested.
+Which ride is the best is proved for any rides entered in an empty logbook, and for one more entered
+in any logbook. What the timetable and the card show is only tested.
 
 **A logbook that's already saved opens with the same times.** One from before perfect folds came
 first can't tell which ride set a day's time. If that day has had a perfect fold, its saved time
