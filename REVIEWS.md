@@ -47,3 +47,66 @@ small one, and nothing saved is lost.
   crashed.
 
 I didn't try a real phone or another browser, or listen to the sounds.
+
+## 2027-01-09, a second review, at 4cc5d53
+
+This one looked where the first didn't. No code has changed since that one, so its findings stand.
+
+### Bugs
+
+Neither loses a star or a time.
+
+**1. On an upright phone with larger text, Pedal is off the screen.**
+
+- Input: in Chromium with an emulated touch screen of 390 by 750, set the browser's font size to 24
+  in place of 16, and start Monday.
+- Right answer: every riding button is on the screen, since a phone has no other way to pedal.
+  README.md limits only the camera's testing to the usual text size.
+- What it did: Pedal was drawn from 384 to 468 across, so just 6 pixels of its edge showed, and
+  neither a swipe nor a pinch brought it in. The seat's hold and the end of the advice were cut off
+  too. None of Pedal is on a screen 360 wide at size 24, or on one 320 wide at size 20. At the usual
+  size only 4 pixels show in a window 260 wide, which is what a zoom of 150% leaves of 390. Sideways
+  phones kept it on the screen.
+
+**2. A burst that comes just too late turns a muted game's sound back on.** It's a small one.
+
+- Input: start Monday, click Mute with the mouse, tap ↑ and let the clock run out. Tap Space in the
+  second before the result card appears. The same happens in the second after boarding.
+- Right answer: the game stays muted. Space is the burst, and it leaves Mute alone during the ride.
+- What it did: it pressed Mute and saved that, so the sound was on after a reload too.
+
+### For the owner to decide
+
+- **Should luggage in an alley be told to burst?** On Monday, bounce every latch open in the square,
+  and scoot into the alley. The advice says "A burst will pull it back into a bicycle", but after
+  each of three bursts it was still luggage, with the same advice. README.md does say that walls can
+  hold the frame bent. Those bursts can also jam it in a corner, though plain scooting got it
+  through an alley's corners on every day.
+- **Should the notice of a failed save cover the riding buttons?** With storage blocked, on a screen
+  of 390 by 750, catch Monday's train and go on to Tuesday. The notice lies over the middle of all
+  six buttons until it's dismissed. On a desktop it hides half the gauges.
+- **Should a rollback change a best perfect fold for good?** Friday had a perfect fold of 29.0 and
+  another catch of 35.0. I served the build of aad27f5, caught Monday's train, and went back to
+  today's build. Friday's best was then 35.0, though no perfect fold had that time. The old text is
+  kept under "logbook.replaced", out of a player's reach.
+- **Should P, R and M go by their place, as the riding keys do?** With a Russian layout, the P key
+  didn't pause. Nor does Shift+P, though P with Caps Lock does.
+- **Should the gauges work in a high-contrast theme?** With forced colors their bars and needles
+  vanish. The figures and words stay.
+
+### What I tried, and found sound
+
+- The proved rules on the built page, read back after every tick of 30 rides by random keys. In 454
+  jolts, 202 bounces and 184 openings, the wear, the half second's rattle, each bounce's strength
+  and a wind-up's "about to go!" were all as README.md says.
+- 5,000 fumbled rides through the rules, and pressing on against each day's solids. None crashed
+  twice in a row, or was jolted over and over by a wheel that trembled on a curb.
+- 600 rides that took luggage to an alley and burst. All 124 that stuck could be moved again.
+- 1,500 straight runs at the doors, off center and at a slant. Handlebars of 86 always got through
+  Monday's 96, and never through the other days' 84 to 72.
+- The title, the pause screen and the result card on the smallest phones, dark mode, reduced motion,
+  a very wide window, the keys on the result card, and a second thumb that misses the buttons.
+- With the processor slowed six times, the clock still kept time. Four minutes of the title's ride
+  left the memory steady.
+
+I didn't try a real phone, another browser or a screen reader, or listen to the sounds.
