@@ -2,6 +2,8 @@
 """Checks that a ride can be seen and played on small screens, and with larger text."""
 import itertools
 import os
+import pathlib
+import re
 
 from support.chromium import open_tab
 
@@ -11,6 +13,26 @@ PHONES = [
     for width, height in [(390, 750), (360, 640), (320, 568), (568, 320)]
     for font_size in [16, 20, 24]
 ] + [(260, 500, 16)]
+
+# These are on each side of every size at which the styles change.
+UPRIGHT = [(321, 568), (700, 701), (701, 702), (768, 1024), (1001, 1300)]
+SIDEWAYS = [
+    (width, height)
+    for width in [569, 700, 701, 799, 800, 1000, 1001, 1080, 1081, 1920]
+    for height in [320, 500, 501, 568]
+]
+OTHER_SCREENS = [(*size, font_size) for size in UPRIGHT + SIDEWAYS for font_size in [16, 24]]
+
+DAYS = ["monday", "tuesday", "wednesday", "thursday", "friday"]
+
+RULES = pathlib.Path("site/src/rules/advice.stet").read_text()
+ADVICE = re.findall(r'\| "(.+)"', re.search(r"table Advice .*?\n}", RULES, re.DOTALL)[0])
+
+# The longest things that the gauges say, and where.
+LONG_READINGS = [
+    {".bump span": "Cobble jolt", ".bump b": "12", ".hold small": "about to go!"},
+    {".bump span": "Jolt", ".bump small": "front wheel is up", ".fit b": "280"},
+]
 
 MEASURE = """selector => [...document.querySelectorAll(selector)].map(element => {
     const box = element.getBoundingClientRect()
@@ -77,6 +99,25 @@ def monday_can_be_ridden_on_each_phone(tab):
         tab.wait_until("Number(document.querySelector('.clock').textContent) < 50")
 
 
+def write(tab, selector, text):
+    tab.evaluate(f"document.querySelectorAll({selector!r}).forEach(it => it.textContent = {text!r})")
+
+
+# A ride that's waiting to start draws nothing afresh, so the words can be put in by hand.
+def the_dashboard_fits_whatever_it_says(tab):
+    assert len(ADVICE) >= 9
+    for day in DAYS:
+        start(tab, day)
+        tab.evaluate("document.querySelectorAll('.hold').forEach(it => it.classList.add('beaten'))")
+        for screen in PHONES + OTHER_SCREENS:
+            tab.set_screen(*screen)
+            for advice, readings in zip(ADVICE, itertools.cycle(LONG_READINGS)):
+                for selector, text in {".coach": advice, **readings}.items():
+                    write(tab, selector, text)
+                check_dashboard(tab, screen, f"on {day}, saying {advice!r}")
+
+
 with open_tab(os.environ["SITE"]) as tab:
     tab.add_touch_screen()
     monday_can_be_ridden_on_each_phone(tab)
+    the_dashboard_fits_whatever_it_says(tab)
