@@ -235,9 +235,21 @@ and the next train that's caught replaces it.
 - Only tested: that a ride is entered under its own day, and saving and reading the logbook. The
   notice of a failed save was only tried by hand.
 
+### Screens and buttons
+
+**In a ride, every button, gauge and piece of advice is wholly on the screen and uncovered.** That
+holds at font sizes from 16 to 24, from 320 by 568 upright and 568 by 320 sideways, and at 260 by
+500 at size 16. On a touch screen each button is at least 40 pixels each way. To stay on the screen,
+a ride's panels don't grow with the browser's text. The title, the pause screen and the result card
+do, and scroll if they have to.
+
+- Only tested: on each side of every size at which the layout changes, with each day's map and each
+  piece of advice.
+
 ## The code
 
-Everything is in site/src.
+Everything is in site/src, but for test/screens.py. That sets the browser's font size, which a Stet
+test can't, and needs Python 3 and Chromium. `stet test --scripts` runs it.
 
 - rules/ has no vars or views. Start with latch.stet, bike.stet and ride.stet. watcher.stet is
   only there to be proved.

@@ -98,6 +98,12 @@ def monday_can_be_ridden_on_each_phone(tab):
         tab.tap(*measure(tab, ".pedal")[0]["middle"])
         tab.wait_until("Number(document.querySelector('.clock').textContent) < 50")
 
+        # The pause screen grows with the text, and may have to be scrolled, but not to ride on.
+        tab.tap(*measure(tab, "[aria-label=Pause]")[0]["middle"])
+        tab.wait_until("document.querySelector('dialog')?.getAnimations().length === 0")
+        [ride_on] = measure(tab, "dialog .primary")
+        assert not list(faults([ride_on], screen)), (screen, ride_on)
+
 
 def write(tab, selector, text):
     tab.evaluate(f"document.querySelectorAll({selector!r}).forEach(it => it.textContent = {text!r})")

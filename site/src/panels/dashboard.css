@@ -1,17 +1,19 @@
+/* The dashboard has to fit the window, so it and its panels are sized in pixels, and don't grow
+   with the browser's text. The camera counts on that too. */
 .dashboard {
   position: absolute;
-  inset: 0.75rem;
+  inset: 12px;
   display: grid;
   grid-template: auto 1fr / auto auto;
   justify-content: space-between;
   align-items: start;
-  gap: 0.5rem;
+  gap: 8px;
   -webkit-user-select: none;
   user-select: none;
 }
 
 .departures {
-  padding: 0.6rem 1rem 0.4rem;
+  padding: 9.6px 16px 6.4px;
   border-radius: 10px;
   background: var(--ink);
   color: var(--amber);
@@ -22,16 +24,30 @@
   margin: 0;
   color: var(--paper);
   font: inherit;
-  font-size: 0.85rem;
+  font-size: 13.6px;
   font-weight: 700;
 }
-.departures p { margin: 0; font-size: 0.75rem }
-.departures .clock { font-size: 2.6rem; font-weight: 700; line-height: 1.1 }
+.departures p { margin: 0; font-size: 12px }
+.departures .clock { font-size: 41.6px; font-weight: 700; line-height: 1.1 }
 .clock.urgent { color: #ff8a9e }
 
-.corner { display: flex; align-items: start; gap: 0.4rem }
-.buttons { display: grid; gap: 0.4rem }
-.buttons button { border: 0; background: var(--ink); color: var(--paper) }
+.corner { display: flex; align-items: start; gap: 6.4px }
+.buttons { display: grid; gap: 6.4px }
+.buttons button {
+  --size: 32px;
+  width: var(--size);
+  min-height: var(--size);
+  border: 0;
+  border-radius: 6px;
+  background: var(--ink);
+  color: var(--paper);
+  font-size: 14px;
+}
+.buttons :global(svg) { font-size: inherit }
+
+@media (any-pointer: coarse) {
+  .buttons button { --size: 44px; font-size: 16px }
+}
 
 .bottom {
   position: absolute;
@@ -39,18 +55,18 @@
   display: grid;
   grid-template: "steering coach pedals" 1fr "steering gauges pedals" / auto 1fr auto;
   place-items: end center;
-  gap: 0.4rem;
+  gap: 6.4px;
 }
 
 .coach {
   grid-area: coach;
   margin: 0;
-  padding: 0.3rem 0.9rem;
+  padding: 4.8px 14.4px;
   border: 2px solid var(--ink);
-  border-radius: 1rem;
+  border-radius: 16px;
   background: var(--paper);
   color: var(--ink);
-  font-size: 0.95rem;
+  font-size: 15.2px;
   font-weight: 600;
   text-align: center;
 }
@@ -61,9 +77,9 @@
 
 @media (max-width: 700px), (max-height: 500px),
   (any-pointer: coarse) and (orientation: landscape) and (width < 800px) {
-  .dashboard { inset: 0.4rem }
-  .departures { padding: 0.4rem 0.6rem 0.2rem }
-  .departures h1 { font-size: 0.7rem }
-  .departures .clock { font-size: 1.7rem }
-  .coach { padding: 0.15rem 0.6rem; font-size: 0.75rem }
+  .dashboard { inset: 6.4px }
+  .departures { padding: 6.4px 9.6px 3.2px }
+  .departures h1 { font-size: 11.2px }
+  .departures .clock { font-size: 27.2px }
+  .coach { padding: 2.4px 9.6px; font-size: 12px }
 }

@@ -2,9 +2,9 @@
   grid-area: gauges;
   display: grid;
   grid-template-columns: repeat(6, 1fr);
-  gap: 0.3rem 1.1rem;
-  width: min(100%, 54rem);
-  padding: 0.55rem 1rem 0.4rem;
+  gap: 4.8px 17.6px;
+  width: min(100%, 864px);
+  padding: 8.8px 16px 6.4px;
   border-radius: 10px;
   background: var(--ink);
   color: var(--paper);
@@ -13,16 +13,16 @@
 .gauge {
   display: grid;
   grid-template-columns: 1fr auto;
-  gap: 0.15rem;
+  gap: 2.4px;
   min-width: 0;
-  font-size: 0.85rem;
+  font-size: 13.6px;
   line-height: 1.2;
   white-space: nowrap;
 }
 
 .gauge span { font-weight: 600 }
 .gauge b { font-variant-numeric: tabular-nums }
-.gauge small { grid-column: 1 / -1; color: var(--state); font-size: 0.75rem }
+.gauge small { grid-column: 1 / -1; color: var(--state); font-size: 12px }
 .bump { --state: #fff }
 .legs { --state: var(--bike) }
 
@@ -56,21 +56,21 @@
   (any-pointer: coarse) and (orientation: landscape) and (max-width: 1080px) {
   .gauges {
     grid-template-columns: repeat(3, 1fr) 1.5fr 1fr 1fr;
-    column-gap: 0.7rem;
-    padding: 0.35rem 0.6rem 0.2rem;
+    column-gap: 11.2px;
+    padding: 5.6px 9.6px 3.2px;
   }
-  .gauge { font-size: 0.7rem }
-  .gauge small { font-size: 0.65rem }
+  .gauge { font-size: 11.2px }
+  .gauge small { font-size: 10.4px }
 }
 
 @media (max-width: 700px) {
   /* The first column has to hold "front wheel is up". */
-  .gauges { grid-template-columns: minmax(4.75rem, 1fr) 1fr 1fr; column-gap: 0.5rem }
+  .gauges { grid-template-columns: minmax(76px, 1fr) 1fr 1fr; column-gap: 8px }
 }
 
 /* Between the thumb pads, six gauges in a row are too narrow for their words to be on one line. */
 @media (any-pointer: coarse) and (orientation: landscape) and (700px < width < 800px) {
-  .gauges { grid-template-columns: repeat(3, 1fr) 1.55fr 1.15fr 0.9fr; column-gap: 0.6rem }
-  .gauge { font-size: 0.65rem }
+  .gauges { grid-template-columns: repeat(3, 1fr) 1.55fr 1.15fr 0.9fr; column-gap: 9.6px }
+  .gauge { font-size: 10.4px }
   .gauge small { min-height: 2.4em; white-space: normal }
 }

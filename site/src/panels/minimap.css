@@ -1,5 +1,5 @@
 .minimap {
-  width: clamp(6.5rem, min(15vw, 26vh), 12rem);
+  width: clamp(104px, min(15vw, 26vh), 192px);
   border-radius: 10px;
   background: var(--ink);
 }

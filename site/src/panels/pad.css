@@ -1,4 +1,4 @@
-.pad { display: none; gap: 0.4rem; align-self: end }
+.pad { display: none; gap: 6.4px; align-self: end }
 .steering { grid-area: steering; grid-auto-flow: column; justify-self: start }
 .pedals {
   grid-area: pedals;
@@ -8,15 +8,16 @@
 
 /* The five columns of buttons share what the gaps, and any gauges between the pads, leave over. */
 .thumb {
-  --taken: 33rem;
-  --width: clamp(3.5rem, (100vw - var(--taken)) / 5, 4.6rem);
+  --taken: 528px;
+  --narrowest: 56px;
+  --width: clamp(var(--narrowest), (100vw - var(--taken)) / 5, 73.6px);
   display: grid;
   place-items: center;
   width: var(--width);
-  min-height: 3rem;
+  min-height: 48px;
   padding: 0;
   border: 3px solid var(--ink);
-  border-radius: 1rem;
+  border-radius: 16px;
   background: rgb(255 247 227 / 0.85);
   color: var(--ink);
   font-size: calc(var(--width) / 4.6);
@@ -25,8 +26,8 @@
   touch-action: none;
 }
 
-.thumb :global(svg) { width: 2rem; height: 2rem }
-.left, .right { height: 5rem }
+.thumb :global(svg) { width: 32px; height: 32px }
+.left, .right { height: 80px }
 .pedal { grid-area: pedal }
 .brake { grid-area: brake }
 .burst { grid-area: burst }
@@ -34,11 +35,11 @@
 .thumb.held { background: var(--bike) }
 
 @media (max-width: 700px) {
-  .thumb { --taken: 18rem }
+  .thumb { --taken: 288px }
 }
 
 @media (orientation: portrait) {
-  .thumb { --taken: 2.4rem }
+  .thumb { --taken: 38.4px; --narrowest: 40px }
 }
 
 @media (any-pointer: coarse) {
