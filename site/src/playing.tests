@@ -1,5 +1,5 @@
 // Helpers for the page's tests.
-import test_tabs { BrowserTab, css, open_tab, wait }
+import test_tabs { BrowserTab, css, open_blank_tab, open_tab, wait }
 import ./rules/geometry { Capsule }
 import ./rules/route { Route }
 import ./rules/vector { Vector, point, turn_between }
@@ -22,6 +22,17 @@ pub fn ready_for(button: Str) -> BrowserTab {
   tab
 }
 
+// The same for Monday, on a touch screen.
+pub fn phone(width: Int, height: Int) -> BrowserTab {
+  tab = open_blank_tab()
+  tab.add_touch_screen()
+  tab.resize(width, height)
+  tab.visit("/")
+  tab.set_frame_rate(10)
+  tab.tap("Ride Monday")
+  tab
+}
+
 fn numbers_in(text: Str?) -> List<F64> {
   words = (text else panic("an attribute is missing")).replace("(", " ").replace(")", " ")
   words.split(' ').list().filter_map(word => word.to_float())
@@ -37,6 +48,10 @@ pub fn hinge(tab: BrowserTab) -> Vector { lamp(tab, "frame") }
 
 // The holds that the gauges show.
 pub fn holds(tab: BrowserTab) -> List<Text> { tab.texts(css(".hold b")) }
+
+pub fn is_muted(tab: BrowserTab) -> Bool {
+  tab.attribute(css(".buttons [aria-pressed]"), "aria-pressed") == "true"
+}
 
 // Where the arrow in front of the bicycle points.
 fn course(tab: BrowserTab) -> F64 {

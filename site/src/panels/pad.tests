@@ -1,20 +1,10 @@
-import test_tabs { BrowserTab, becomes_true, css, open_blank_tab, wait }
-import ../playing { hinge, holds }
+import test_tabs { becomes_true, css, wait }
+import ../playing { hinge, holds, phone }
 import ../rules/advice { Advice }
 import ../rules/camera { dashboard_depth }
 import ../rules/vector { point }
 
 with test_tabs
-
-fn phone(width: Int, height: Int) -> BrowserTab {
-  tab = open_blank_tab()
-  tab.add_touch_screen()
-  tab.resize(width, height)
-  tab.visit("/")
-  tab.set_frame_rate(10)
-  tab.tap("Ride Monday")
-  tab
-}
 
 test "two thumbs pedal and steer at once, and lifting one leaves the other" {
   tab = phone(390, 800)
