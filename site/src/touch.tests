@@ -1,3 +1,4 @@
+import random
 import test_tabs { BrowserTab, css, wait }
 import ./playing { hinge, holds, is_muted, phone }
 
@@ -49,4 +50,101 @@ test "with no other finger down, each tap, click or Enter on Mute switches the s
 
     expect is_muted(tab) == should_be_muted
   }
+}
+
+const riding_buttons: List<Text> = [
+  "Steer left", "Steer right", "Bounce", "Brake", "Burst", "Pedal",
+]
+
+// Three fingers come and go in any order, on the riding buttons, on Mute and on nothing.
+test "whatever other fingers do, each tap on Mute counts once, and they hold what they held" {
+  set_time_limit(120s)
+  tab = phone(390, 750)
+  targets = riding_buttons + ["Mute", "Mute", "Mute", css(".clock")]
+  var rng = random.new(each(1..=3)), touched = Map<Int, Text>(), taps = 0
+  for _ in 0..40 {
+    finger = 1 + rng.below(3)
+    if touched.swap_remove(finger) is some(target) {
+      tab.finger_up(finger: finger)
+      if target == "Mute" { taps += 1 }
+    } else {
+      target = targets[rng.below(targets.size)]
+      tab.finger_down(target, 10.0 * F64(finger), 15.0, finger: finger)
+      touched[finger] = target
+    }
+
+    expect is_muted(tab) == (taps % 2 == 1)
+    for button in riding_buttons {
+      expect (tab.attribute(button, "class")?.contains("held") == true)
+        == touched.values().has(button)
+    }
+  }
+
+  expect taps > 0
+}
+
+// Starts Monday with a thumb on Pedal, and leaves it there on the way to a panel.
+fn with_thumb_down(panel: Str) -> BrowserTab {
+  tab = phone(768, 1024)
+  tab.finger_down("Pedal", 10.0, 10.0)
+  if panel == "Result" { wait(52s) } else { tab.click("Pause") }
+  if panel == "Title" { tab.click("Timetable") }
+  tab
+}
+
+test "every button between rides does for a second finger just what it does for the mouse" {
+  set_time_limit(240s)
+  panel = each("Paused", "Result", "Title")
+  first = with_thumb_down(panel)
+  (labels, before) = (first.texts(css(".ticket button")), first.screen())
+  first.close()
+  expect labels.size >= 2
+  for label in labels {
+    button = css(".ticket button", text: label)
+    screens = [false, true].map(is_by_finger => {
+      tab = with_thumb_down(panel)
+      if is_by_finger { tap_with_second_finger(tab, button) } else { tab.click(button) }
+      tab.finger_up()
+      screen = tab.screen()
+      tab.close()
+      screen
+    })
+
+    expect screens[0] != before and screens[1] == screens[0]
+  }
+}
+
+// The browser takes a finger that slides there for a scroll, and sends no more pointer events.
+test "a finger that has missed the buttons, and slid, doesn't stop another from muting" {
+  tab = phone(390, 750)
+  tab.finger_down(css(".gauges"), 10.0, 10.0)
+  tab.finger_move(css(".gauges"), 10.0, -100.0)
+  tap_with_second_finger(tab, "Mute")
+  tab.finger_up()
+  expect is_muted(tab)
+}
+
+test "a finger that slides off Mute, or whose touch is canceled, leaves the sound alone" {
+  tab = phone(390, 750)
+  has_thumb_down = each(false, true)
+  if has_thumb_down { tab.finger_down("Pedal", 10.0, 10.0) }
+  tab.finger_down("Mute", 20.0, 20.0, finger: 2)
+  if each("slide", "cancel") == "cancel" {
+    tab.cancel_touch()
+  } else {
+    tab.finger_move("Mute", 20.0, 50.0, finger: 2)
+    tab.finger_up(finger: 2)
+  }
+
+  expect not is_muted(tab)
+}
+
+test "a pinch presses nothing, even where one finger keeps still on a button" {
+  tab = phone(768, 1024)
+  for button in ["Pause", "Timetable"] { tab.tap(button) }
+  tab.finger_down("Ride Monday", 20.0, 20.0)
+  tab.finger_down(css(".day-tuesday"), 20.0, 20.0, finger: 2)
+  tab.finger_move(css(".day-friday"), 20.0, 20.0, finger: 2)
+  for finger in [2, 1] { tab.finger_up(finger: finger) }
+  expect tab.is_visible("Ride Monday")
 }
