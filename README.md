@@ -246,6 +246,12 @@ do, and scroll if they have to.
 - Only tested: on each side of every size at which the layout changes, with each day's map and each
   piece of advice.
 
+**A tap presses a button exactly once, whatever other fingers are down.** Mute leaves them holding
+what they held. A finger that slides more than 20 pixels, is canceled or is part of a pinch isn't a
+tap.
+
+- Only tested: on Pause, Mute and every button between rides, with emulated fingers.
+
 ## The code
 
 Everything is in site/src, but for test/screens.py. That sets the browser's font size, which a Stet
@@ -255,6 +261,7 @@ test can't, and needs Python 3 and Chromium. `stet test --scripts` runs it.
   only there to be proved.
 - maps/ has a text file for each day, in the tiles of rules/tiles.stet.
 - game.stet has the state and the loop, and the files beside it have the input, sound and saving.
+  A button that's pressed, and not held, has to be a `Button` from touch.stet.
 - scene/ draws the town, and panels/ draws what's on top of it.
 
 The page uses Stet's look, icons, dialogs and shortcuts. It leaves out extra/data_table, since the

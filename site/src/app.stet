@@ -7,6 +7,7 @@ import ./panels/title { Title }
 import ./records
 import ./scene/stage { Stage }
 import ./sound { Speaker, WebAudio }
+import ./touch
 
 with Speaker = WebAudio {}
 
@@ -14,7 +15,13 @@ with Speaker = WebAudio {}
 claim never uses Storage.set except [records.enter, sound.toggle_mute]
 
 view Page() {
-  <main class="light" on.keydown={keyboard.press(event)} on.keyup={controls.release(event.code)}>
+  <main
+    class="light"
+    on.keydown={keyboard.press(event)}
+    on.keyup={controls.release(event.code)}
+    on.touchstart={touch.land(event.handle)}
+    on.pointercancel={touch.forget_all()}
+  >
     <Stage/>
     if game.phase != :title { <Dashboard/> }
     match game.phase {

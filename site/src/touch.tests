@@ -83,30 +83,39 @@ test "whatever other fingers do, each tap on Mute counts once, and they hold wha
   expect taps > 0
 }
 
-// Starts Monday with a thumb on Pedal, and leaves it there on the way to a panel.
-fn with_thumb_down(panel: Str) -> BrowserTab {
-  tab = phone(768, 1024)
+// Starts Monday afresh with a thumb on Pedal, and leaves it there on the way to a panel.
+fn go_to(tab: BrowserTab, panel: Str) {
+  if tab.count(css(".title")) == 0 {
+    for key in ["r", "p"] { tab.press(key) }
+    tab.click("Timetable")
+  }
+
+  tab.click("Ride Monday")
   tab.finger_down("Pedal", 10.0, 10.0)
-  if panel == "Result" { wait(52s) } else { tab.click("Pause") }
+  if panel == "Result" { wait(52s) } else { tab.press("p") }
   if panel == "Title" { tab.click("Timetable") }
-  tab
 }
 
 test "every button between rides does for a second finger just what it does for the mouse" {
   set_time_limit(240s)
-  panel = each("Paused", "Result", "Title")
-  first = with_thumb_down(panel)
-  (labels, before) = (first.texts(css(".ticket button")), first.screen())
-  first.close()
+  (tab, panel) = (phone(390, 750), each("Paused", "Result", "Title"))
+  go_to(tab, panel)
+  (labels, before) = (tab.texts(css(".ticket button")), tab.screen())
   expect labels.size >= 2
   for label in labels {
     button = css(".ticket button", text: label)
     screens = [false, true].map(is_by_finger => {
-      tab = with_thumb_down(panel)
-      if is_by_finger { tap_with_second_finger(tab, button) } else { tab.click(button) }
-      tab.finger_up()
+      if is_by_finger {
+        tap_with_second_finger(tab, button)
+        tab.finger_up()
+      } else {
+        // A lone finger that was lifted this soon would be a tap of its own.
+        tab.cancel_touch()
+        tab.click(button)
+      }
+
       screen = tab.screen()
-      tab.close()
+      go_to(tab, panel)
       screen
     })
 

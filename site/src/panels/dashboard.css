@@ -42,8 +42,11 @@
   background: var(--ink);
   color: var(--paper);
   font-size: 14px;
+  touch-action: none;
 }
-.buttons :global(svg) { font-size: inherit }
+
+/* Mute's icon changes, and a finger that had landed on the old one wouldn't be heard to lift. */
+.buttons :global(svg) { font-size: inherit; pointer-events: none }
 
 @media (any-pointer: coarse) {
   .buttons button { --size: 44px; font-size: 16px }

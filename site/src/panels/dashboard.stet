@@ -4,6 +4,7 @@ import ../game
 import ../rules/advice { advice_for, seconds_text }
 import ../rules/latch { ticks_per_second }
 import ../sound
+import ../touch { Button }
 import ./gauges { Gauges }
 import ./minimap { Minimap }
 import ./pad { PedalPad, SteeringPad }
@@ -14,17 +15,17 @@ pub view Dashboard() {
     <div class="corner">
       <Minimap/>
       <div class="buttons">
-        <button class="icon" aria-label="Pause" on.click={game.pause()}>
+        <Button class="icon" aria-label="Pause" on.press={game.pause()}>
           <Icon name={icons.pause}/>
-        </button>
-        <button
+        </Button>
+        <Button
           class="icon"
           aria-label="Mute"
           aria-pressed={sound.is_muted}
-          on.click={sound.toggle_mute()}
+          on.press={sound.toggle_mute()}
         >
           <Icon name={if sound.is_muted { icons.volume_x } else { icons.volume_2 }}/>
-        </button>
+        </Button>
       </div>
     </div>
     if game.phase is :ready | :riding | :paused {

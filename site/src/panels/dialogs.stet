@@ -6,6 +6,7 @@ import ../keyboard
 import ../records
 import ../rules/ending { ending_of }
 import ../rules/logbook { catch_of }
+import ../touch { Button }
 import ./help { Help }
 import ./stars { Goals }
 
@@ -21,9 +22,9 @@ pub view Paused() {
     <Help/>
     <shortcuts.Sheet commands={keyboard.commands}/>
     <div class="row">
-      <button class="primary" autofocus on.click={game.resume()}>"Ride on"</button>
-      <button on.click={game.start(game.day)}>"Start again"</button>
-      <button on.click={game.show_title()}>"Timetable"</button>
+      <Button class="primary" autofocus on.press={game.resume()}>"Ride on"</Button>
+      <Button on.press={game.start(game.day)}>"Start again"</Button>
+      <Button on.press={game.show_title()}>"Timetable"</Button>
     </div>
   </Dialog>
 }
@@ -46,12 +47,12 @@ pub view Result() {
     }
     <div class="row">
       if @caught is not none and game.day.next() is some(next) {
-        <button class="primary" autofocus on.click={game.start(next)}>"On to {next.label}"</button>
-        <button on.click={game.start(game.day)}>"Ride again"</button>
+        <Button class="primary" autofocus on.press={game.start(next)}>"On to {next.label}"</Button>
+        <Button on.press={game.start(game.day)}>"Ride again"</Button>
       } else {
-        <button class="primary" autofocus on.click={game.start(game.day)}>"Ride again"</button>
+        <Button class="primary" autofocus on.press={game.start(game.day)}>"Ride again"</Button>
       }
-      <button on.click={game.show_title()}>"Timetable"</button>
+      <Button on.press={game.show_title()}>"Timetable"</Button>
     </div>
   </AlertDialog>
 }

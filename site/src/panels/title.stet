@@ -2,6 +2,7 @@ import ../game
 import ../records
 import ../rules/advice { seconds_text }
 import ../rules/days { Day }
+import ../touch { Button }
 import ./help { Help }
 import ./stars { Stars }
 
@@ -14,9 +15,9 @@ pub view Title() {
       "You have a train to catch, and a bicycle that would rather be luggage. "
       "Curbs shake its latches loose. Take the tight corners bent, and arrive folded."
     </p>
-    <button class="primary start" autofocus on.click={game.start(@next)}>
+    <Button class="primary start" autofocus on.press={game.start(@next)}>
       "Ride {@next.label}"
-    </button>
+    </Button>
     <ul class="timetable" aria-label="Timetable">
       for day in Day.all { <li><Departure day={day}/></li> }
     </ul>
@@ -27,12 +28,12 @@ pub view Title() {
 view Departure(day: Day) {
   live best = records.logbook.best(day)
 
-  <button class="plain day-{day.name}" on.click={game.start(day)}>
+  <Button class="plain day-{day.name}" on.press={game.start(day)}>
     <b>{day.label[..3]}</b>
     <span>{day.title}</span>
     <small>
       if @best is some(best) { "{seconds_text(best.ticks_to_spare)} s spare" }
     </small>
     <Stars day={day} caught={records.logbook.earned(day)}/>
-  </button>
+  </Button>
 }
