@@ -56,6 +56,10 @@ const riding_buttons: List<Text> = [
   "Steer left", "Steer right", "Bounce", "Brake", "Burst", "Pedal",
 ]
 
+fn is_held(tab: BrowserTab, button: Str) -> Bool {
+  tab.count(css(".held[aria-label='{button}']")) == 1
+}
+
 // Three fingers come and go in any order, on the riding buttons, on Mute and on nothing.
 test "whatever other fingers do, each tap on Mute counts once, and they hold what they held" {
   set_time_limit(120s)
@@ -74,10 +78,7 @@ test "whatever other fingers do, each tap on Mute counts once, and they hold wha
     }
 
     expect is_muted(tab) == (taps % 2 == 1)
-    for button in riding_buttons {
-      expect (tab.attribute(button, "class")?.contains("held") == true)
-        == touched.values().has(button)
-    }
+    for button in riding_buttons { expect is_held(tab, button) == touched.values().has(button) }
   }
 
   expect taps > 0
@@ -123,14 +124,23 @@ test "every button between rides does for a second finger just what it does for 
   }
 }
 
-// The browser takes a finger that slides there for a scroll, and sends no more pointer events.
-test "a finger that has missed the buttons, and slid, doesn't stop another from muting" {
+// If the browser took such a finger for a scroll, it would send no more pointer events.
+test "a finger that has missed the buttons, and slid, doesn't stop another from pressing any" {
+  set_time_limit(120s)
   tab = phone(390, 750)
-  tab.finger_down(css(".gauges"), 10.0, 10.0)
-  tab.finger_move(css(".gauges"), 10.0, -100.0)
-  tap_with_second_finger(tab, "Mute")
+  (missed, x) = each((css(".gauges"), 10.0), (css("main"), 2.0))
+  tab.finger_down(missed, x, 40.0)
+  tab.finger_move(missed, x, 140.0)
+  for button in riding_buttons {
+    tab.finger_down(button, 10.0, 10.0, finger: 2)
+    tab.finger_move(button, 30.0, 30.0, finger: 2)
+    expect is_held(tab, button)
+    tab.finger_up(finger: 2)
+  }
+
+  for button in ["Mute", "Pause"] { tap_with_second_finger(tab, button) }
   tab.finger_up()
-  expect is_muted(tab)
+  expect is_muted(tab) and tab.is_visible("Ride on")
 }
 
 test "a finger that slides off Mute, or whose touch is canceled, leaves the sound alone" {
