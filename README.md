@@ -248,7 +248,8 @@ do, and scroll if they have to.
 
 **A tap presses a button exactly once, whatever other fingers are down.** Mute leaves them holding
 what they held. A finger that slides more than 20 pixels, is canceled or is part of a pinch isn't a
-tap.
+tap. In a ride it takes two fingers to zoom or pan the page, so one that misses a button blocks no
+other.
 
 - Only tested: on Pause, Mute and every button between rides, with emulated fingers.
 

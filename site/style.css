@@ -19,6 +19,9 @@
 
 main { position: fixed; inset: 0; overflow: hidden }
 
+/* In a ride, one stray finger mustn't start a scroll, or the riding buttons would hear no other. */
+main:has(.dashboard) { touch-action: pinch-zoom }
+
 .ticket {
   display: grid;
   gap: 0.9rem;
