@@ -1,0 +1,35 @@
+import ./days { Day }
+import ./handling { Controls }
+import ./pilot { Pilot }
+import ./ride { Ride }
+import ./runway { pedaling, ridden }
+
+// The dots go into Tuesday's maze at (1920, 2580), heading right.
+fn short_of_maze(distance: F64, is_hurried: Bool = false) -> Ride {
+  var ride = Day.tuesday.ride(), pilot = Pilot { route: Day.tuesday.route(), is_hurried }
+  while ride.motion.bike.hinge.y > 2760.0 or ride.motion.bike.hinge.x < 1920.0 - distance {
+    expect ride.outcome() == :riding
+    ride.step(pilot.controls(ride))
+  }
+
+  ride
+}
+
+// Pedals left onto the lawn, then straight on, and then right for two seconds.
+fn swerved(start: Ride, left_ticks: Int = 36, straight_ticks: Int = 120) -> Ride {
+  turned = ridden(start, Controls { pedal: true, steer: -1.0 }, left_ticks)
+  ridden(ridden(turned, pedaling, straight_ticks), Controls { pedal: true, steer: 1.0 }, 240)
+}
+
+// How far three seconds of plain pedaling, or else of plain backing up, take the hinge.
+fn way_out(ride: Ride) -> F64 {
+  distances = [pedaling, Controls { brake: true }].map(controls => {
+    (ridden(ride, controls, 360).motion.bike.hinge - ride.motion.bike.hinge).length()
+  })
+
+  max(distances[0], distances[1])
+}
+
+test "a swerve onto Tuesday's lawn can be pedaled or backed out of" {
+  expect way_out(swerved(short_of_maze(each(300.0, 400.0, 450.0)))) >= 200.0
+}
