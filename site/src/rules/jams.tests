@@ -33,3 +33,15 @@ fn way_out(ride: Ride) -> F64 {
 test "a swerve onto Tuesday's lawn can be pedaled or backed out of" {
   expect way_out(swerved(short_of_maze(each(300.0, 400.0, 450.0)))) >= 200.0
 }
+
+// These spread over the whole lawn, so they also find a trap that has only been moved.
+test "so can one that's earlier or later, faster, sharper or longer" {
+  set_time_limit(120s)
+  start = short_of_maze(100.0 * F64(each(2..=7)), is_hurried: each(false, true))
+  for left_ticks in 12..=66 by 9 {
+    for straight_ticks in 60..=180 by 40 {
+      expect way_out(swerved(start, left_ticks: left_ticks, straight_ticks: straight_ticks))
+        >= 200.0
+    }
+  }
+}
