@@ -174,6 +174,13 @@ long enough to jump anything solid, though a part can clip a corner between two 
   than 32 thick, and that no move is refused in the open. The drawn outlines are read back from the
   page, for the bicycle in each of its shapes and for every day's solids.
 
+**The bicycle can still jam, and starting the day again is the way out.** A hinged frame can hook
+itself on a tree or a post near a wall. Steering while backing up may free it, but nothing promises
+that. After a swerve onto the lawn by Tuesday's maze, three seconds of plain pedaling or of plain
+backing up do take it at least 200 away.
+
+- Only tested: on some 340 such swerves.
+
 **The camera keeps all of the bicycle on the screen and above the gauges,** though it leads the
 bicycle and closes in on the door.
 

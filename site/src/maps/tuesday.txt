@@ -13,10 +13,10 @@
 ##%%%%%%%%%%%%%-------------------------
 ##%;;;;Y;;;;;%%..........CCC........CCC.
 ##%;Y;;;;;Y;;%%,,T,,,,,,,,,,,,,,,T,,,,,,
-##%;;;;;;;;;;%%%%%%%%,%%%%%%%%%%%%%%%###
+##%;;;;;;;;;Y%%%%%%%%,%%%%%%%%%%%%%%%###
 ##%%%%%%%%%%%%%%%%%%%,%%%%%%%%Y;;;;Y%###
 ##%;;;;Y;;;;;;;;%%%%%,%%%%%%%%;;~~;;%###
-##%~~~;;;;;Y;;Y;%,,,%,,,,,,,%%;;~~;;%###
+##%~~~;;;;;Y;;;;%,,,%,,,,,,,%%;;~~;;%###
 ##%~~~;;;;;;;;;;%%%,%,%%%%%,%%;;;;;Y%###
 ##%~~~;;,,,,,,,,%%%,%,,,,%%,%%%%%%%%%###
 ##%~~~;;,,,,,,,,,,,,%%%%%%%,%%%%%%%%%###
