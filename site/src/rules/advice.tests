@@ -24,6 +24,7 @@ fn on_monday(axle: Vector, course: F64, speed: F64, latches: Latches = tight) ->
 fn advice_on(ride: Ride, day: Day = :monday) -> Advice { advice_for(ride, day.route()) }
 
 const up_the_map = -pi / 2.0
+const undone = Latches { frame: :open, stem: :open, seat: :open }
 
 test "the jolt that's foretold is the one that comes" {
   var ride = at_row(17, 96.0, (100, 100, 100)), foretold = List<(Text, Int)>()
@@ -45,7 +46,6 @@ test "the figure is there just when a curb would be felt, as a bicycle folds and
   burst_at: u8,
   speed: u8,
 ) {
-  undone = Latches { frame: :open, stem: :open, seat: :open }
   var ride = launched(
     aimed_at(yard(:road), point(1620.0, 1320.0), 50.0, undone),
     200.0 + 2.0 * F64(speed),
@@ -136,7 +136,6 @@ test "a bicycle that crabs along is told of the bump on its course" {
 
 // Monday's second alley comes out at the curb.
 test "a bicycle that an alley keeps hinged keeps its figure" {
-  undone = Latches { frame: :open, stem: :open, seat: :open }
   ride = ridden(on_monday(point(4140.0, 2000.0), up_the_map, 400.0, latches: undone), pedaling, 30)
   expect ride.stance() == :hinged and forecast_for(ride) == :coming(Bump { name: "Curb", jolt: 16 })
 }
@@ -218,6 +217,33 @@ test "Monday's advice follows the ride" {
 
 test "luggage that's far from the door is told to burst" {
   expect advice_on(ridden(at_row(17, 80.0, (9, 9, 9)), pedaling, 180)) == :luggage
+}
+
+// Folds up in Monday's square, and scoots along the dots until the hinge is above `y`.
+fn scooted_to(y: F64) -> Ride {
+  var pilot = Pilot { route: Day.monday.route(), leg: 1 }
+  var ride = Ride.start(Day.monday.town(), point(3660.0, 3000.0), up_the_map, undone, 50)
+    else panic("there's no room to start")
+  while ride.motion.bike.hinge.y > y and ride.outcome() == :riding {
+    ride.step(Controls { ..pilot.controls(ride), burst: false })
+  }
+
+  expect ride.outcome() == :riding and ride.motion.bike.is_folded()
+  ride
+}
+
+test "luggage is told to burst in the square and on the street, but first to leave the alley" {
+  (y, advice) = each(
+    (2746.0, "It has folded early. A burst will pull it back into a bicycle."),
+    (2508.0, "It has folded early. Get out of the alley, then burst to unfold it."),
+    (1700.0, "It has folded early. A burst will pull it back into a bicycle."),
+  )
+  expect advice_on(scooted_to(y)).text == advice
+}
+
+test "a bicycle that an alley keeps hinged isn't told that it has folded" {
+  ride = ridden(on_monday(point(3660.0, 2408.0), up_the_map, 0.0, latches: undone), coasting, 120)
+  expect ride.latches.are_all_open() and advice_on(ride) == :hinged
 }
 
 test "a rider who straightens up in an alley is told that it can't turn, and can crash out" {
