@@ -103,6 +103,11 @@ pub table Advice | text: Str {
 }
 
 pub fn advice_for(ride: Ride, route: Route) -> Advice {
+  // An alley's walls can hold luggage folded, so nothing is promised of a burst there.
+  claim if result == :luggage {
+    ride.stance() == :luggage and not ride.town.is_alley(ride.motion.bike.hinge)
+  }
+
   (bike, frame) = (ride.motion.bike, ride.latches.frame)
   from_door = (bike.hinge - point(ride.town.door.x, 0.0)).length()
   if ride.stance() == :luggage {

@@ -11,7 +11,7 @@ import ./ride { holds, launched }
 import ./runway { at_row, coasting, pedaling, ridden, winding }
 import ./tiles { Tile }
 import ./town { center_of }
-import ./vector { Vector }
+import ./vector { Vector, turn_between }
 import ./wind_up { bounced }
 import ./yard { aimed_at, events_of, tight, yard }
 
@@ -219,15 +219,20 @@ test "luggage that's far from the door is told to burst" {
   expect advice_on(ridden(at_row(17, 80.0, (9, 9, 9)), pedaling, 180)) == :luggage
 }
 
+// The pilot would burst, and cuts corners by more than luggage can, so this only borrows its leg.
+fn scoot(edit ride: Ride, edit pilot: Pilot) {
+  _ = pilot.controls(ride)
+  here = ride.motion.bike.hinge
+  way = pilot.route.ahead(pilot.leg, here, 180.0) - here
+  ride.step(Controls { pedal: true, steer: 8.0 * turn_between(ride.motion.course, way.angle()) })
+}
+
 // Folds up in Monday's square, and scoots along the dots until the hinge is above `y`.
 fn scooted_to(y: F64) -> Ride {
   var pilot = Pilot { route: Day.monday.route(), leg: 1 }
   var ride = Ride.start(Day.monday.town(), point(3660.0, 3000.0), up_the_map, undone, 50)
     else panic("there's no room to start")
-  while ride.motion.bike.hinge.y > y and ride.outcome() == :riding {
-    ride.step(Controls { ..pilot.controls(ride), burst: false })
-  }
-
+  while ride.motion.bike.hinge.y > y and ride.outcome() == :riding { scoot(edit ride, edit pilot) }
   expect ride.outcome() == :riding and ride.motion.bike.is_folded()
   ride
 }
@@ -239,6 +244,23 @@ test "luggage is told to burst in the square and on the street, but first to lea
     (1700.0, "It has folded early. A burst will pull it back into a bicycle."),
   )
   expect advice_on(scooted_to(y)).text == advice
+}
+
+test "all along every day's dots, a burst that's promised to unfold luggage does" {
+  set_time_limit(120s)
+  day = each(Day.all)
+  var pilot = Pilot { route: day.route() }, promises = 0
+  var ride = Ride.start(day.town(), pilot.route.points[0], pilot.route.course(0), undone, 255)
+    else panic("there's no room to start")
+  while ride.outcome() == :riding {
+    scoot(edit ride, edit pilot)
+    if ride.ticks_left % 30 != 0 { continue }
+    if not advice_on(ride, day: day).text.contains("A burst will pull it back") { continue }
+    promises += 1
+    expect after_burst(ride).stance() != :luggage
+  }
+
+  expect promises > 0 and ride.outcome() == :boarded
 }
 
 test "a bicycle that an alley keeps hinged isn't told that it has folded" {
