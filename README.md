@@ -159,7 +159,15 @@ dots from their nearest point to the hinge, or the earlier point in a tie. A str
 alley is told to bounce. "Back clear of the door" replaces the advice to hit the strip when the
 front axle is past the strip and the speed is under 300 forward.
 
-- Only tested: all of the advice, and the corner's warning against a slow version on every map.
+- Only tested: all of that advice, and the corner's warning against a slow version on every map.
+
+**Luggage whose hinge is in an alley is told to get out of it, and then burst.** Elsewhere it's told
+that a burst will pull it back into a bicycle, or near the door to steer in.
+
+- Proved: that only luggage is told any of those, that it's never promised a burst's pull in an
+  alley, and that it's told to get out nowhere else.
+- Only tested: finding the alleys, which luggage is near the door, and that the promised burst does
+  unfold it, all along each day's dots.
 
 ### Walls and the train
 

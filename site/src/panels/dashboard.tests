@@ -153,6 +153,24 @@ test "luggage is shown no jolt, until a burst puts its front wheel down" {
   expect jolt_gauge(tab) == ["Curb jolt", "27", "at this speed"]
 }
 
+test "luggage that's scooted from Monday's square into the alley is told to get out of it" {
+  set_time_limit(240s)
+  tab = ready_for("Ride Monday")
+  follow_route(tab, Day.monday.route(), () => hinge(tab).x > 3000.0)
+  tab.key_up("up")
+  while tab.count(css(".hold.open")) < 3 {
+    tab.key_down("x")
+    wait(1200ms)
+    tab.key_up("x")
+    wait(100ms)
+  }
+
+  expect tab.has_text(role(:status), "A burst will pull it back into a bicycle.")
+  follow_route(tab, Day.monday.route(), () => hinge(tab).y < 2520.0)
+  expect tab.texts(role(:status))
+    == ["It has folded early. Get out of the alley, then burst to unfold it."]
+}
+
 test "a wind-up shows its strength, and a latch is about to go once that would open it" {
   (time, strength, state, left) =
     each((417ms, 25, "rattling", "13,48,73"), (434ms, 26, "about to go!", ",47,72"))

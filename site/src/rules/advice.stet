@@ -97,6 +97,7 @@ pub table Advice | text: Str {
   hinged         | "Hinged! Slow and sideways, but it turns on a coin. A burst pulls it straight."
   wedged         | "A straight bike can't turn in here. Bounce to open the frame."
   luggage        | "It has folded early. A burst will pull it back into a bicycle."
+  boxed_in       | "It has folded early. Get out of the alley, then burst to unfold it."
   approach       | "Line up with the door, and hit the yellow strip fast enough to open every latch."
   back_out       | "Back clear of the door, then bounce to fold up."
   slide          | "Steer it in!"
@@ -104,14 +105,16 @@ pub table Advice | text: Str {
 
 pub fn advice_for(ride: Ride, route: Route) -> Advice {
   // An alley's walls can hold luggage folded, so nothing is promised of a burst there.
-  claim if result == :luggage {
-    ride.stance() == :luggage and not ride.town.is_alley(ride.motion.bike.hinge)
-  }
+  spec is_in_alley = ride.town.is_alley(ride.motion.bike.hinge)
+  claim if result == :luggage { not is_in_alley }
+  claim if result == :boxed_in { is_in_alley }
+  claim (result is :luggage | :boxed_in | :slide) == (ride.stance() == :luggage)
 
   (bike, frame) = (ride.motion.bike, ride.latches.frame)
   from_door = (bike.hinge - point(ride.town.door.x, 0.0)).length()
   if ride.stance() == :luggage {
-    return if from_door < 500.0 { :slide } else { :luggage }
+    if from_door < 500.0 { return :slide }
+    return if ride.town.is_alley(bike.hinge) { :boxed_in } else { :luggage }
   }
 
   if from_door < 1100.0 and not ride.town.is_alley(bike.hinge) {

@@ -24,7 +24,7 @@ pub fn Pilot.controls(edit self, ride: Ride) -> Controls {
   is_too_fast = bend_ahead > 0.3 and speed > 400.0 and advice_for(ride, @route) != :wedged
   steer = turn_between(course, (target - here).angle()) * (if speed < 250.0 { 8.0 } else { 3.0 })
   is_clear_ahead = steer.abs() < 0.2 and (@route.points[@leg + 1] - here).length() > 1500.0
-  is_stranded = advice_for(ride, @route) == :luggage and not ride.town.is_alley(here)
+  is_stranded = advice_for(ride, @route) == :luggage
   burst = is_stranded or (@is_hurried and is_clear_ahead)
   Controls { steer, pedal: not is_too_fast, brake: is_too_fast, burst }
 }
