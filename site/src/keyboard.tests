@@ -1,3 +1,4 @@
+import random
 import test_tabs { BrowserTab, css, wait }
 import ./playing { Silence, follow_route, is_muted, ready_for }
 import ./rules/days { Day }
@@ -40,4 +41,38 @@ test "on the result card, a fresh Space presses the button that has the focus" {
   expect tab.is_focused("Ride again")
   tab.press("space")
   expect not has_card(tab) and tab.texts(css(".clock")) == ["50.0"] and is_muted(tab)
+}
+
+const riding_keys: List<Text> = ["up", "down", "left", "right", "w", "a", "s", "d", "x", "j"]
+
+// Every tenth of a second, Space and one other key each go down, repeat or come up.
+test "from the start of a ride to its card, no riding key presses a button" {
+  set_time_limit(240s)
+  tab = ready_for("Ride Monday")
+  tab.focus(each("Mute", "Pause"))
+  var rng = random.new(1), down = Set<Text>()
+  while not has_card(tab) {
+    for key in ["space", riding_keys[rng.below(riding_keys.size)]] {
+      if not down.has(key) {
+        tab.key_down(key)
+        down.add(key)
+      } else if rng.chance(0.5) {
+        tab.key_repeat(key)
+      } else {
+        tab.key_up(key)
+        down.swap_remove(key)
+      }
+    }
+
+    expect not is_muted(tab) and tab.count(css("dialog")) == 0
+    wait(100ms)
+  }
+
+  // Nor does one that's still down when the card appears.
+  for key in down {
+    tab.key_repeat(key)
+    tab.key_up(key)
+  }
+
+  expect has_card(tab) and not is_muted(tab)
 }
