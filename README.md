@@ -268,6 +268,12 @@ other.
 
 - Only tested: on Pause, Mute and every button between rides, with emulated fingers.
 
+**The sound changes only when you ask,** by Mute or M. Space presses no button during a ride, or in
+the second between its end and the result card. On the card, a fresh Space presses the button that
+has the focus.
+
+- Only tested: all of that.
+
 ## The code
 
 Everything is in site/src, but for test/screens.py. That sets the browser's font size, which a Stet

@@ -22,8 +22,9 @@ pub fn press(event: KeyEvent) {
   if event.ctrl or event.meta or event.alt { return }
 
   if control_for(event.code) is some(control) {
-    // A Space that's still held from the ride mustn't press the button that appears after it.
-    if game.is_playing or event.repeat { event.prevent_default() }
+    // A Space that's meant as a burst mustn't press a button, even if it comes just too late, or is
+    // still held when the result appears.
+    if game.is_playing or game.phase == :over or event.repeat { event.prevent_default() }
     game.hold(event.code, control)
   } else if event.key == "Escape" and event.repeat {
     // A repeat would close the dialog that the first press has just opened.

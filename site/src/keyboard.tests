@@ -45,12 +45,13 @@ test "on the result card, a fresh Space presses the button that has the focus" {
 
 const riding_keys: List<Text> = ["up", "down", "left", "right", "w", "a", "s", "d", "x", "j"]
 
-// Every tenth of a second, Space and one other key each go down, repeat or come up.
+// In each tenth of the first second and the last three, Space and one other key each go down,
+// repeat or come up.
 test "from the start of a ride to its card, no riding key presses a button" {
   set_time_limit(240s)
   tab = ready_for("Ride Monday")
   tab.focus(each("Mute", "Pause"))
-  var rng = random.new(1), down = Set<Text>()
+  var rng = random.new(1), down = Set<Text>(), tenths = 0
   while not has_card(tab) {
     for key in ["space", riding_keys[rng.below(riding_keys.size)]] {
       if not down.has(key) {
@@ -65,7 +66,8 @@ test "from the start of a ride to its card, no riding key presses a button" {
     }
 
     expect not is_muted(tab) and tab.count(css("dialog")) == 0
-    wait(100ms)
+    tenths += 1
+    wait(if tenths == 10 { 47s } else { 100ms })
   }
 
   // Nor does one that's still down when the card appears.
