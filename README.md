@@ -261,10 +261,10 @@ do, and scroll if they have to.
 - Only tested: on each side of every size at which the layout changes, with each day's map and each
   piece of advice.
 
-**A tap presses a button exactly once, whatever other fingers are down.** Mute leaves them holding
-what they held. A finger that slides more than 20 pixels, is canceled or is part of a pinch isn't a
-tap. In a ride it takes two fingers to zoom or pan the page, so one that misses a button blocks no
-other.
+**A tap presses one of the game's buttons exactly once, whatever other fingers are down.** Mute
+leaves them holding what they held. A finger that slides more than 20 pixels, is canceled or is part
+of a pinch isn't a tap. In a ride it takes two fingers to zoom or pan the page, so one that misses a
+button blocks no other.
 
 - Only tested: on Pause, Mute and every button between rides, with emulated fingers.
 
@@ -273,6 +273,13 @@ the second between its end and the result card. On the card, a fresh Space press
 has the focus.
 
 - Only tested: all of that.
+
+## Limits
+
+- P, R and M go by their letter and not by their place, so a layout without them can't use them.
+- The notice of a failed save covers part of the dashboard until it's dismissed.
+- Forced colors, as in a high-contrast theme, hide the gauges' bars. The figures and words stay.
+- An older version of the game forgets perfect folds' own times when it saves the logbook.
 
 ## The code
 
