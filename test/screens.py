@@ -105,8 +105,9 @@ def monday_can_be_ridden_on_each_phone(tab):
         assert not list(faults([ride_on], screen)), (screen, ride_on)
 
 
-def write(tab, selector, text):
-    tab.evaluate(f"document.querySelectorAll({selector!r}).forEach(it => it.textContent = {text!r})")
+def write(tab, texts):
+    tab.evaluate(f"""for (const [selector, text] of Object.entries({texts!r}))
+        for (const element of document.querySelectorAll(selector)) element.textContent = text""")
 
 
 # A ride that's waiting to start draws nothing afresh, so the words can be put in by hand.
@@ -114,12 +115,14 @@ def the_dashboard_fits_whatever_it_says(tab):
     assert len(ADVICE) >= 9
     for day in DAYS:
         start(tab, day)
+
+        # The town is under the panels, and is slow to draw at every size.
+        tab.evaluate("document.querySelector('.stage').style.display = 'none'")
         tab.evaluate("document.querySelectorAll('.hold').forEach(it => it.classList.add('beaten'))")
         for screen in PHONES + OTHER_SCREENS:
             tab.set_screen(*screen)
             for advice, readings in zip(ADVICE, itertools.cycle(LONG_READINGS)):
-                for selector, text in {".coach": advice, **readings}.items():
-                    write(tab, selector, text)
+                write(tab, {".coach": advice, **readings})
                 check_dashboard(tab, screen, f"on {day}, saying {advice!r}")
 
 
