@@ -1,10 +1,51 @@
 import random
-import test_tabs { BrowserTab, css, wait }
-import ./playing { Silence, follow_route, is_muted, ready_for }
+import test_tabs { BrowserTab, css, open_tab, role, wait }
+import ./playing { Silence, follow_route, hinge, is_muted, ready_for }
 import ./rules/days { Day }
+import ./rules/vector { Vector }
 import ./sound { Speaker }
 
 with test_tabs, Speaker = Silence {}
+
+// How far the hinge goes from Monday's start while some keys are held.
+fn moved_by(keys: [Text], time: Duration) -> Vector {
+  tab = ready_for("Ride Monday")
+  start = hinge(tab)
+  for key in keys { tab.key_down(key) }
+  wait(time)
+  moved = hinge(tab) - start
+  tab.close()
+  moved
+}
+
+test "left and right cancel out, and the brake outranks the pedals" {
+  ahead = moved_by(["up"], 1s)
+  expect ahead.x.to_fixed(1) == "312.6" and ahead.y == 0.0
+  expect moved_by(["up", "left", "right"], 1s) == ahead
+
+  back = moved_by(["down"], 500ms)
+  expect back.x.to_fixed(1) == "-85.4" and back.y == 0.0
+  expect moved_by(["up", "down"], 500ms) == back
+}
+
+test "M, P and R do nothing on the title" {
+  tab = open_tab("/")
+  for key in ["m", "p", "r"] {
+    tab.press(key)
+    expect tab.is_visible("Ride Monday") and tab.count(css("dialog, .dashboard")) == 0
+  }
+
+  tab.click("Ride Monday")
+  expect not is_muted(tab)
+}
+
+test "a key that's pressed with Alt or Ctrl is left to the browser" {
+  tab = ready_for("Ride Monday")
+  tab.press(each("alt+w", "ctrl+up", "alt+m", "alt+p"))
+  wait(1s)
+  expect tab.texts(css(".clock")) == ["50.0"] and tab.has_text(role(:status), "when you're ready")
+  expect not is_muted(tab) and tab.count(role(:dialog)) == 0
+}
 
 // The click leaves the focus on Mute.
 fn muted_by_mouse() -> BrowserTab {

@@ -73,6 +73,17 @@ test "the timetable shows each day's own stars, and any day can be ridden" {
   expect tab.texts(css(".clock, .fit small")) == ["55.0", "door is 76"]
 }
 
+test "the title offers the first day that hasn't been caught, or else Monday" {
+  (days, offer) = each(
+    ("monday tuesday thursday", "Ride Wednesday"),
+    ("monday tuesday wednesday thursday friday", "Ride Monday"),
+  )
+  caught = `{"ticks_to_spare": 1200, "is_ideal": false}`
+  entries = days.words().list().map(day => "\"{day}\": {caught}")
+  tab = with_saved(`{"days": {` + entries.join(",") + "}}")
+  expect tab.count(css(".star.lit")) == entries.size and tab.texts(css(".start")) == [offer]
+}
+
 test "the pilot's ride behind the title earns nothing" {
   set_time_limit(240s)
   tab = open_tab("/")
@@ -120,6 +131,17 @@ fn fold_early_on_friday(tab: BrowserTab) -> Text {
     and clock.to_float() is some(spare)
     and spare > 15.0
   clock
+}
+
+test "Friday's card has no next day, and Escape leaves it for a title that has Friday's time" {
+  set_time_limit(240s)
+  tab = ready_for(css(".day-friday"))
+  clock = fold_early_on_friday(tab)
+  expect tab.texts(css(".result button")) == ["Ride again", "Timetable"]
+  expect tab.is_focused("Ride again")
+  tab.press("escape")
+  expect tab.texts(css(".timetable small")) == ["", "", "", "", "{clock} s spare"]
+  expect tab.texts(css(".start")) == ["Ride Monday"]
 }
 
 test "a quicker ride leaves the perfect fold of an older logbook as the best" {

@@ -23,6 +23,15 @@ test "the clock waits for the first pedal stroke, and then counts down" {
   expect tab.texts(css(".clock")) == ["48.0"] and tab.has_text(role(:status), "pink dots")
 }
 
+test "the clock turns urgent once there are less than 10 seconds left" {
+  tab = ready_for("Ride Monday")
+  tab.press("up")
+  wait(40s)
+  expect tab.texts(css(".clock:not(.urgent)")) == ["10.0"]
+  wait(100ms)
+  expect tab.texts(css(".clock.urgent")) == ["9.9"]
+}
+
 // Monday's first two curbs come after 1.9 and 2.7 seconds, and each is a jolt of 28.
 test "the gauges warn of the jolt that opens the frame, and then show it open" {
   tab = ready_for("Ride Monday")
