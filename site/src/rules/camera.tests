@@ -2,7 +2,8 @@ import ./days { Day }
 import ./geometry { around }
 import ./handling { Controls, tick }
 import ./pilot { Pilot }
-import ./runway { at_row, pedaling, ridden }
+import ./ride { launched }
+import ./runway { at_row, pedaling, ridden, winding }
 
 test "the whole bicycle stays in the picture, even in a burst" {
   var ride = Day.thursday.ride(), camera = Camera.on(ride)
@@ -86,4 +87,10 @@ test "a jolt on a ride's very last tick doesn't keep knocking the picture" {
   var camera = Camera.on(ride)
   for _ in 0..120 { camera.follow(ride, tick) }
   expect camera == Camera.on(ride)
+}
+
+test "a slide that was bounced from a crawl is slowed down too" {
+  wound = ridden(at_row(2, 80.0, (9, 9, 9)), winding, 80)
+  ride = ridden(launched(wound, 250.0, 0.0), pedaling, 1)
+  expect ride.slide?.is_from_crawl == true and pace(ride) == 0.5
 }

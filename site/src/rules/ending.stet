@@ -20,8 +20,8 @@ pub fn ending_of(ride: Ride) -> Ending {
     == (ride.outcome() == :boarded and ride.motion.bike.is_folded() and ride.slide is none)
 
   // Otherwise a bounce from a crawl has folded it early, however soon it was aboard.
-  claim if ride.outcome() == :boarded and ride.motion.bike.is_folded() and ride.is_from_crawl {
-    result == :early or ride.slide is none
+  claim if ride.outcome() == :boarded and ride.motion.bike.is_folded() {
+    if ride.slide is some(slide) and slide.is_from_crawl { result == :early }
   }
 
   bike = ride.motion.bike

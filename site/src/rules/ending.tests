@@ -3,7 +3,7 @@ import ./days { Day }
 import ./handling { Controls, Latches }
 import ./latch { shut_with }
 import ./pilot { Pilot }
-import ./ride { launched }
+import ./ride { Slide, launched }
 import ./runway { at_row, coasting, pedaling, ridden, winding }
 import ./vector { point }
 import ./wind_up { bounced }
@@ -56,7 +56,7 @@ test "a bounce at speed makes a perfect fold" {
   var ride = facing_door(:monday, 1200.0, only_seat_shut)
   while ride.motion.bike.hinge.y > 440.0 { ride.step(pedaling) }
   ride = bounced(ride, 72, controls: pedaling)
-  expect ride.jolt == 36 and ride.slide == 0 and ride.motion.speed.is_near(350.0, 10.0)
+  expect ride.jolt == 36 and ride.slide?.ticks == 0 and ride.motion.speed.is_near(350.0, 10.0)
   expect ending_of(ridden(ride, pedaling)) == :ideal
 }
 
@@ -75,8 +75,8 @@ fn let_go_at(
 test "a bounce makes an ideal fold from 300 forward, and from no less however soon it's aboard" {
   (speed, ending) = each((300.0, Ending.ideal), (299.0, Ending.early))
   ride = ridden(let_go_at(speed, 150.0), pedaling)
-  expect ride.slide is some(ticks) and ticks <= 240 and ending_of(ride) == ending
-  expect let_go_at(-300.0, 150.0).is_from_crawl
+  expect ride.slide is some(slide) and slide.ticks <= 240 and ending_of(ride) == ending
+  expect let_go_at(-300.0, 150.0).slide?.is_from_crawl == true
 }
 
 // The front axle is 1 short of the strip.
@@ -84,11 +84,13 @@ test "a slow fold on the strip counts against the rider only if a bounce shares 
   loose = Latches { frame: :shut(9, 60), stem: :open, seat: :open }
   (ticks, is_from_crawl) = each((1, false), (2, true))
   ride = let_go_at(250.0, 341.0, ticks: ticks, latches: loose)
-  expect ride.jolt == 14 and ride.slide == 0 and ride.is_from_crawl == is_from_crawl
+  expect ride.jolt == 14 and ride.slide == Slide { ticks: 0, is_from_crawl }
 }
 
 test "a bicycle that was bounced up from a crawl can be pulled straight, and still fold ideally" {
   early = let_go_at(0.0, 1200.0)
-  expect early.is_from_crawl
-  expect ending_of(ridden(ridden(early, Controls { burst: true }, 1), pedaling)) == :ideal
+  expect early.slide?.is_from_crawl == true
+  pulled = ridden(ridden(early, Controls { burst: true }, 1), pedaling, 10)
+  expect not pulled.latches.frame.is_open() and pulled.slide is none
+  expect ending_of(ridden(pulled, pedaling)) == :ideal
 }

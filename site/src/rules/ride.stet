@@ -26,9 +26,12 @@ const crash_roughness = 1.2
 
 pub type Outcome = riding | boarded | missed
 
-// `jolt`, `bounce` and `has_crashed` describe the latest tick. `slide` counts the ticks since the
-// last latch let go, and is none if one is still shut or there has been a crash.
-// `is_from_crawl` is whether the last latch let go in the tick of a bounce that was too slow.
+// The slide that began when the last latch let go, `ticks` ago. It's from a crawl if that was in
+// the tick of a bounce that was too slow.
+pub data Slide { ticks: Int, is_from_crawl: Bool }
+
+// `jolt`, `bounce` and `has_crashed` describe the latest tick. There's no `slide` while a latch is
+// shut, or once the fold has been spoiled by a crash.
 pub type Ride {
   pub readonly town: Frozen<Town>,
   pub readonly motion: Motion,
@@ -39,8 +42,7 @@ pub type Ride {
   pub readonly jolt: Jolt = 0,
   pub readonly bounce: Jolt = 0,
   pub readonly has_crashed: Bool = false,
-  pub readonly slide: Int? = none,
-  pub readonly is_from_crawl: Bool = false,
+  pub readonly slide: Slide? = none,
 }
   claim @motion.bike.is_clear_of(@town.solids)
   claim 0 <= @ticks_left <= 255 * ticks_per_second
@@ -94,15 +96,15 @@ pub fn Ride.is_ideal(self) -> Bool {
   claim result
     == (@outcome() == :boarded
       and is_parcel
-      and not @is_from_crawl
-      and @slide is some(ticks)
-      and ticks <= 240)
+      and @slide is some(slide)
+      and not slide.is_from_crawl
+      and slide.ticks <= 240)
 
   @outcome() == :boarded
     and @motion.bike.is_folded()
-    and not @is_from_crawl
-    and @slide is some(ticks)
-    and ticks <= longest_ideal_slide
+    and @slide is some(slide)
+    and not slide.is_from_crawl
+    and slide.ticks <= longest_ideal_slide
 }
 
 pub fn jolt_of(speed: F64, roughness: F64) -> Jolt {
@@ -197,20 +199,14 @@ pub fn Ride.step(edit self, controls: Controls) {
   // A spoiled fold stays spoiled for as long as every latch is open.
   claim if old @slide is none and old @latches.are_all_open() { @slide is none }
 
-  // Otherwise the slide begins as the last latch lets go, and counts every tick until one is shut.
+  // Otherwise the slide begins as the last latch lets go, and is judged then, by the speed that the
+  // tick began with. It keeps that verdict, and counts every tick until a latch is shut.
   claim if was_riding and not @has_crashed and @latches.are_all_open() {
     if old @latches.are_all_open() {
-      @slide == (old @slide).map(ticks => ticks + 1)
+      @slide == (old @slide).map(slide => Slide { ..slide, ticks: slide.ticks + 1 })
     } else {
-      @slide == 0
+      @slide == Slide { ticks: 0, is_from_crawl: @bounce > 0 and old @motion.speed < 300.0 }
     }
-  }
-
-  // Each fold is judged as its last latch lets go, by the speed that the tick began with.
-  claim if @latches.are_all_open() and not old @latches.are_all_open() {
-    @is_from_crawl == (@bounce > 0 and old @motion.speed < 300.0)
-  } else {
-    @is_from_crawl == old @is_from_crawl
   }
 
   if @outcome() != :riding { return }
@@ -236,13 +232,9 @@ pub fn Ride.step(edit self, controls: Controls) {
   @slide = if has_crashed or not latches.are_all_open() {
     none
   } else if has_let_go {
-    0
+    Slide { ticks: 0, is_from_crawl: bounce > 0 and @motion.speed < slowest_ideal_bounce }
   } else {
-    @slide.map(ticks => ticks + 1)
-  }
-
-  if has_let_go and latches.are_all_open() {
-    @is_from_crawl = bounce > 0 and @motion.speed < slowest_ideal_bounce
+    @slide.map(slide => Slide { ..slide, ticks: slide.ticks + 1 })
   }
 
   @legs = if has_let_go { legs.startled() } else { legs }
