@@ -31,6 +31,8 @@ const rear_inertia = 500.0
 // wall was met. It's 0 if the bicycle is too slow to crash.
 pub data Landing { motion: Motion, impact: F64 }
 
+pub fn Landing.is_crash(self) -> Bool { @impact >= crash_speed }
+
 // Walls fold nothing, though they can swing a frame that's already hinged, as far as it goes.
 spec fn is_folded_like(bike: Bike, other: Bike, is_hinged: Bool) -> Bool {
   identical(bike.stem_fold, other.stem_fold)

@@ -214,32 +214,19 @@ pub fn Ride.step(edit self, controls: Controls) {
 
   legs = @legs.after(controls.burst)
   can_wind = not legs.is_bursting() and not @motion.bike.is_front_wheel_up()
-  is_winding = @wind_up.after(controls.bounce, can_wind).0.is_winding()
-  pedal = controls.pedal and not is_winding
+  pedal = controls.pedal and not @wind_up.will_wind(controls.bounce, can_wind)
   landing = @move(Controls { ..controls, pedal }, legs.is_bursting())
-  has_crashed = landing.impact >= crash_speed
 
   // That move may have lifted the front wheel, which drops a wind-up even as it's let go.
   can_bounce = can_wind and not landing.motion.bike.is_front_wheel_up()
-  (wound, bounce) = @wind_up.after(controls.bounce, can_bounce)
+  (wind_up, bounce) = @wind_up.after(controls.bounce, can_bounce)
+
   jolt = max(@jolt_from(landing), bounce)
+  (latches, shaken_legs) = shaken(@latches, legs, jolt, landing.motion.bike)
+  slide = if landing.is_crash() { none } else { @next_slide(latches, bounce) }
 
-  var latches = @latches.after(jolt)
-  has_let_go = latches.open_count() > @latches.open_count()
-  is_pulled_straight = legs.is_bursting() and not has_let_go and landing.motion.bike.bend == 0.0
-  if is_pulled_straight and latches.frame.is_open() { latches.frame = shut_with(relatched_hold) }
-
-  @slide = if has_crashed or not latches.are_all_open() {
-    none
-  } else if has_let_go {
-    Slide { ticks: 0, is_from_crawl: bounce > 0 and @motion.speed < slowest_ideal_bounce }
-  } else {
-    @slide.map(slide => Slide { ..slide, ticks: slide.ticks + 1 })
-  }
-
-  @legs = if has_let_go { legs.startled() } else { legs }
-  (@motion, @latches, @jolt, @has_crashed) = (landing.motion, latches, jolt, has_crashed)
-  (@wind_up, @bounce) = (wound, bounce)
+  (@motion, @latches, @legs, @wind_up) = (landing.motion, latches, shaken_legs, wind_up)
+  (@jolt, @bounce, @has_crashed, @slide) = (jolt, bounce, landing.is_crash(), slide)
   @ticks_left -= 1
 }
 
@@ -273,6 +260,26 @@ fn Ride.jolt_from(self, landing: collision.Landing) -> Jolt {
     @town.roughness(before.front_axle(), after.front_axle())
   }
 
-  crash = if landing.impact >= crash_speed { jolt_of(landing.impact, crash_roughness) } else { 0 }
+  crash = if landing.is_crash() { jolt_of(landing.impact, crash_roughness) } else { 0 }
   max(jolt_of(landing.motion.speed, roughness), crash)
+}
+
+// A latch that flies open ends a burst. Otherwise a burst that has got the frame straight shuts it.
+fn shaken(latches: Latches, legs: Legs, jolt: Jolt, bike: Bike) -> (Latches, Legs) {
+  var jolted = latches.after(jolt)
+  if jolted.open_count() > latches.open_count() { return (jolted, legs.startled()) }
+
+  is_pulled_straight = legs.is_bursting() and bike.bend == 0.0
+  if is_pulled_straight and jolted.frame.is_open() { jolted.frame = shut_with(relatched_hold) }
+  (jolted, legs)
+}
+
+// The slide after a tick that has no crash, and leaves these latches.
+fn Ride.next_slide(self, latches: Latches, bounce: Jolt) -> Slide? {
+  if not latches.are_all_open() { return none }
+  if @latches.are_all_open() {
+    return @slide.map(slide => Slide { ..slide, ticks: slide.ticks + 1 })
+  }
+
+  Slide { ticks: 0, is_from_crawl: bounce > 0 and @motion.speed < slowest_ideal_bounce }
 }

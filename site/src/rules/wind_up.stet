@@ -18,6 +18,13 @@ pub fn WindUp.strength(self) -> Jolt {
   if self is :winding(ticks) { ticks / ticks_per_strength } else { 0 }
 }
 
+// Whether the coming tick is spent winding up.
+pub fn WindUp.will_wind(self, is_held: Bool, can_bounce: Bool) -> Bool {
+  claim result == @after(is_held, can_bounce).0.is_winding()
+
+  is_held and can_bounce and self is not :waiting(_)
+}
+
 // The wind-up one tick later, and the strength of that tick's bounce, which is 0 if it has none.
 pub fn WindUp.after(self, is_held: Bool, can_bounce: Bool) -> (WindUp, Jolt) {
   match self {
