@@ -12,6 +12,8 @@ import ./town { Town }
 import ./vector { Vector }
 import ./wind_up { WindUp }
 
+part ride_claims
+
 // A burst doesn't do the frame's latch up very well.
 pub const relatched_hold = 20
 
@@ -127,87 +129,13 @@ pub proof fn bumps_are_felt(speed: F64, from: Ground, to: Ground) {
   prove 0.3 <= tiles.roughness(from, to) <= 1.4
 }
 
-// The ground under the front wheel.
-spec fn Ride.ground(self) -> Ground { @town.ground_at(@motion.bike.front_axle()) }
-
+// What a tick does to the bicycle, the latches, the wind-up and the fold is in ride_claims.stet.
 pub fn Ride.step(edit self, controls: Controls) {
   spec was_riding = (old self).outcome() == :riding
   claim if was_riding { @ticks_left == old @ticks_left - 1 } else { identical(self, old self) }
-  claim if was_riding { is_fair(old @latches.frame, @jolt, @latches.frame) }
-  claim if was_riding { is_fair(old @latches.stem, @jolt, @latches.stem) }
-  claim if was_riding { is_fair(old @latches.seat, @jolt, @latches.seat) }
 
   // The walls stay where they are, and the bicycle can't jump one.
   claim identical(@town, old @town) and is_short_move(old @motion.bike, @motion.bike)
-
-  // Every latch that's shut feels the jolt.
-  claim if was_riding and not old @latches.frame.is_open() {
-    @latches.frame == (old @latches.frame).after(@jolt)
-  }
-
-  claim if was_riding { @latches.stem == (old @latches.stem).after(@jolt) }
-  claim if was_riding { @latches.seat == (old @latches.seat).after(@jolt) }
-
-  // Nothing jolts but a bounce, a crash, a curb, a cobble or the yellow strip.
-  spec left = (old self).ground()
-  claim if was_riding and @jolt != @bounce { @has_crashed or is_bump(left, @ground()) }
-
-  // Rolling onto one of those gives its whole jolt, forward or backward, unless it's luggage.
-  claim if was_riding and left != @ground() and not @has_crashed and not @motion.bike.is_tucking() {
-    @jolt == max(jolt_of(@motion.speed, tiles.roughness(left, @ground())), @bounce)
-  }
-
-  // A bounce moves nothing and is no crash, and a wind-up takes away only the pedals.
-  spec is_burst = (old @legs).after(controls.burst).is_bursting()
-  spec is_barred = is_burst or old @motion.bike.is_front_wheel_up() or old @wind_up is :waiting(_)
-  spec is_pedaled = controls.pedal and (is_barred or not controls.bounce)
-  spec landed = (old self).move(Controls { ..controls, pedal: is_pedaled }, is_burst)
-  claim if was_riding {
-    identical(@motion, landed.motion)
-      and @has_crashed == (landed.impact >= crash_speed)
-      and @jolt == max((old self).jolt_from(landed), @bounce)
-  }
-
-  // No bounce comes unasked, while the key is held, or twice from one wind-up.
-  claim if was_riding and @bounce > 0 {
-    old @wind_up.is_winding() and not controls.bounce and not @wind_up.is_winding()
-  }
-
-  // While the front wheel is up, only a crash jolts.
-  claim if was_riding and @motion.bike.is_front_wheel_up() and not @has_crashed { @jolt == 0 }
-
-  // No bump jolts harder than the speed makes it, even from one cobble to the next.
-  claim if was_riding and @jolt != @bounce and not @has_crashed {
-    @jolt == jolt_of(@motion.speed, tiles.roughness(left, @ground()))
-  }
-
-  // Only the frame's latch ever shuts again, and only in a burst.
-  claim if old @latches.frame.is_open() { @latches.frame.is_open() or @legs.is_bursting() }
-  claim if old @latches.stem.is_open() { @latches.stem.is_open() }
-  claim if old @latches.seat.is_open() { @latches.seat.is_open() }
-
-  // A burst that has got the frame straight shuts it, so loosely that it rattles at once.
-  claim if was_riding and old @latches.frame.is_open() {
-    @latches.frame.is_rattling() == (@legs.is_bursting() and @motion.bike.bend == 0.0)
-  }
-
-  // A slow bump is no crash. A crash leaves too little speed for another, and spoils the fold.
-  claim if was_riding and @has_crashed {
-    old @motion.speed >= 400.0 and @motion.speed <= 180.0 and @slide is none
-  }
-
-  // A spoiled fold stays spoiled for as long as every latch is open.
-  claim if old @slide is none and old @latches.are_all_open() { @slide is none }
-
-  // Otherwise the slide begins as the last latch lets go, and is judged then, by the speed that the
-  // tick began with. It keeps that verdict, and counts every tick until a latch is shut.
-  claim if was_riding and not @has_crashed and @latches.are_all_open() {
-    if old @latches.are_all_open() {
-      @slide == (old @slide).map(slide => Slide { ..slide, ticks: slide.ticks + 1 })
-    } else {
-      @slide == Slide { ticks: 0, is_from_crawl: @bounce > 0 and old @motion.speed < 300.0 }
-    }
-  }
 
   if @outcome() != :riding { return }
   prove @ticks_left > 0  // Without this, the prover needs a long search.

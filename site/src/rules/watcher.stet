@@ -3,7 +3,7 @@
 import ./days { Day }
 import ./handling { Controls }
 import ./latch { Latch, ticks_per_second }
-import ./ride { Ride }
+import ./ride { Ride, latches_in_a_tick }
 
 // All that a player can do in a tick. A pause or a canceled touch may interrupt them just before
 // it.
@@ -26,6 +26,7 @@ pub fn is_never_surprised(day: Day, inputs: [Input]) -> Bool {
     if ride.outcome() != :riding { break }
     before = latches_of(ride)
     if input.is_interrupted { ride.drop_wind_up() }
+    proof latches_in_a_tick(ride, input.controls)
     ride.step(input.controls)
     for i, latch in before {
       has_opened = latch.state() != :open and latches_of(ride)[i].state() == :open
