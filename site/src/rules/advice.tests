@@ -1,30 +1,30 @@
 import math { pi }
 import random
-import ./crossing { past_the_line }
 import ./days { Day }
-import ./ending { stuck_on_thursday }
 import ./geometry { Capsule }
 import ./handling { Controls, Latches }
+import ./helpers/border { past_the_line }
+import ./helpers/riding {
+  all_open, bounced, coasting, events_of, holds, launched, pedaling, ridden, started, tight,
+  winding,
+}
+import ./helpers/runway { at_row, stuck_on_thursday }
+import ./helpers/yard { aimed_at, yard }
 import ./latch { Hold }
 import ./pilot { Pilot }
-import ./ride { holds, launched }
-import ./runway { at_row, coasting, pedaling, ridden, winding }
 import ./tiles { Tile }
 import ./town { center_of }
 import ./vector { Vector, turn_between }
-import ./wind_up { bounced }
-import ./yard { aimed_at, events_of, tight, yard }
 
 // A straight bicycle in Monday's town, with its front axle at a place.
 fn on_monday(axle: Vector, course: F64, speed: F64, latches: Latches = tight) -> Ride {
-  ride = Ride.start(Day.monday.town(), axle - direction(course) * 100.0, course, latches, 10)
-  launched(ride else panic("there's no room to start"), speed, 0.0)
+  hinge = axle - direction(course) * 100.0
+  launched(started(Day.monday.town(), hinge, course, latches), speed, 0.0)
 }
 
 fn advice_on(ride: Ride, day: Day = :monday) -> Advice { advice_for(ride, day.route()) }
 
 const up_the_map = -pi / 2.0
-const undone = Latches { frame: :open, stem: :open, seat: :open }
 
 test "the jolt that's foretold is the one that comes" {
   var ride = at_row(17, 96.0, (100, 100, 100)), foretold = List<(Text, Int)>()
@@ -47,7 +47,7 @@ test "the figure is there just when a curb would be felt, as a bicycle folds and
   speed: u8,
 ) {
   var ride = launched(
-    aimed_at(yard(:road), point(1620.0, 1320.0), 50.0, undone),
+    aimed_at(yard(:road), point(1620.0, 1320.0), 50.0, all_open),
     200.0 + 2.0 * F64(speed),
     0.0,
   )
@@ -136,7 +136,8 @@ test "a bicycle that crabs along is told of the bump on its course" {
 
 // Monday's second alley comes out at the curb.
 test "a bicycle that an alley keeps hinged keeps its figure" {
-  ride = ridden(on_monday(point(4140.0, 2000.0), up_the_map, 400.0, latches: undone), pedaling, 30)
+  ride =
+    ridden(on_monday(point(4140.0, 2000.0), up_the_map, 400.0, latches: all_open), pedaling, 30)
   expect ride.stance() == :hinged and forecast_for(ride) == :coming(Bump { name: "Curb", jolt: 16 })
 }
 
@@ -230,8 +231,7 @@ fn scoot(edit ride: Ride, edit pilot: Pilot) {
 // Folds up in Monday's square, and scoots along the dots until the hinge is above `y`.
 fn scooted_to(y: F64) -> Ride {
   var pilot = Pilot { route: Day.monday.route(), leg: 1 }
-  var ride = Ride.start(Day.monday.town(), point(3660.0, 3000.0), up_the_map, undone, 50)
-    else panic("there's no room to start")
+  var ride = started(Day.monday.town(), point(3660.0, 3000.0), up_the_map, all_open, seconds: 50)
   while ride.motion.bike.hinge.y > y and ride.outcome() == :riding { scoot(edit ride, edit pilot) }
   expect ride.outcome() == :riding and ride.motion.bike.is_folded()
   ride
@@ -250,8 +250,8 @@ test "all along every day's dots, a burst that's promised to unfold luggage does
   set_time_limit(120s)
   day = each(Day.all)
   var pilot = Pilot { route: day.route() }, promises = 0
-  var ride = Ride.start(day.town(), pilot.route.points[0], pilot.route.course(0), undone, 255)
-    else panic("there's no room to start")
+  var ride =
+    started(day.town(), pilot.route.points[0], pilot.route.course(0), all_open, seconds: 255)
   while ride.outcome() == :riding {
     scoot(edit ride, edit pilot)
     if ride.ticks_left % 30 != 0 { continue }
@@ -264,7 +264,7 @@ test "all along every day's dots, a burst that's promised to unfold luggage does
 }
 
 test "a bicycle that an alley keeps hinged isn't told that it has folded" {
-  ride = ridden(on_monday(point(3660.0, 2408.0), up_the_map, 0.0, latches: undone), coasting, 120)
+  ride = ridden(on_monday(point(3660.0, 2408.0), up_the_map, 0.0, latches: all_open), coasting, 120)
   expect ride.latches.are_all_open() and advice_on(ride) == :hinged
 }
 

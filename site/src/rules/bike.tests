@@ -1,5 +1,3 @@
-import ./geometry { Bounds }
-
 const ready = Bike { hinge: Vector {}, rear_angle: 0.0 }
 const parcel = Bike { ..ready, bend: pi, stem_fold: 1.0, seat_fold: 1.0 }
 

@@ -1,9 +1,9 @@
 import ./days { Day }
 import ./geometry { around }
 import ./handling { Controls, tick }
+import ./helpers/riding { launched, pedaling, ridden, winding }
+import ./helpers/runway { at_row }
 import ./pilot { Pilot }
-import ./ride { launched }
-import ./runway { at_row, pedaling, ridden, winding }
 
 test "the whole bicycle stays in the picture, even in a burst" {
   var ride = Day.thursday.ride(), camera = Camera.on(ride)

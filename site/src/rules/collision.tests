@@ -1,11 +1,10 @@
 import math { pi }
 import ./geometry { Bounds }
 import ./handling { Controls, Latches }
+import ./helpers/riding { all_open, tight }
 import ./latch { Latch }
 import ./town { Town }
 import ./vector { Vector, point }
-
-const all_shut = Latches { frame: :shut(100, 0), stem: :shut(100, 0), seat: :shut(100, 0) }
 
 fn wall(left: F64, top: F64, right: F64, bottom: F64) -> Solid {
   Solid { core: Bounds { left, top, right, bottom }, radius: 8.0 }
@@ -26,20 +25,20 @@ fn ride_into(solids: [Solid], latches: Latches, course: F64) -> Landing {
 }
 
 test "a wall that's met head on stops the front tire at its face" {
-  end = ride_into([wall(408.0, -500.0, 408.0, 500.0)], all_shut, 0.0)
+  end = ride_into([wall(408.0, -500.0, 408.0, 500.0)], tight, 0.0)
   expect end.motion.bike.hinge.x.is_near(400.0 - 138.0, 0.5)
   expect end.motion.speed == shoving_speed and end.impact > 400.0
 }
 
 test "a wall that's met at a slant turns the bicycle along it" {
-  end = ride_into([wall(-500.0, 150.0, 5000.0, 300.0)], all_shut, 0.4)
+  end = ride_into([wall(-500.0, 150.0, 5000.0, 300.0)], tight, 0.4)
   expect end.motion.course.abs() < 0.15
   expect end.motion.speed > 650.0 and end.impact < 20.0
 }
 
 test "a bicycle doesn't fold up where there's no room to" {
   alley = [wall(-500.0, -100.0, 5000.0, -60.0), wall(-500.0, 60.0, 5000.0, 100.0)]
-  end = ride_into(alley, Latches { frame: :open, stem: :open, seat: :open }, 0.0)
+  end = ride_into(alley, all_open, 0.0)
   expect end.motion.bike.is_clear_of(alley) and not end.motion.bike.is_folded()
 }
 
@@ -73,9 +72,9 @@ fn ticks_to_turn(latches: Latches, early: F64) -> Int? {
 test "a hinged frame takes an alley's corner early or late, and a straight one never" {
   for early in [140.0, 200.0, 260.0, 320.0] {
     for stem in [Latch.open, Latch.shut(100, 0)] {
-      expect ticks_to_turn(Latches { ..all_shut, frame: :open, stem }, early) is some(ticks)
+      expect ticks_to_turn(Latches { ..tight, frame: :open, stem }, early) is some(ticks)
         and ticks < 240
-      expect ticks_to_turn(Latches { ..all_shut, stem }, early) is none
+      expect ticks_to_turn(Latches { ..tight, stem }, early) is none
     }
   }
 }
@@ -84,7 +83,6 @@ test "a hinged frame takes an alley's corner early or late, and a straight one n
 type Moves = List<(Stance, i8, Bool, u8)> where it.size <= 8
 
 test "in the open, no move is too long to be made in full" (speed: u8, moves: Moves) {
-  undone = Latches { frame: :open, stem: :open, seat: :open }
   bike = Bike { hinge: Vector {}, rear_angle: 0.0 }
   var motion = Motion { bike, course: 0.0, speed: 960.0 - F64(speed) }
   for (chosen, steer, brake, length) in moves {
@@ -97,7 +95,7 @@ test "in the open, no move is too long to be made in full" (speed: u8, moves: Mo
       }
 
       wanted =
-        motion.next(Controls { steer: F64(steer), pedal: true, brake }, undone, stance, :road)
+        motion.next(Controls { steer: F64(steer), pedal: true, brake }, all_open, stance, :road)
       motion = land(motion, wanted, stance, []).motion
       expect motion.bike == wanted.bike and motion.course == wanted.course
     }

@@ -1,15 +1,10 @@
 // Rides from one kind of ground onto another, with the jolts worked out by hand.
 import ./events { Event }
 import ./handling { Controls, Latches }
-import ./ride { Ride }
-import ./town { Town }
+import ./helpers/border { past_the_line, split_town }
+import ./helpers/riding { all_open, events_of, tight }
+import ./helpers/yard { aimed_at }
 import ./vector { point }
-import ./yard { aimed_at, events_of, tight }
-
-// The top of the map is one tile and the bottom is another. They meet at y = 1200.
-fn split_town(top: Str, bottom: Str) -> Town {
-  Town("D==" + "\n{top.repeat(3)}".repeat(9) + "\n{bottom.repeat(3)}".repeat(10), 80.0)
-}
 
 // Pedals up to top speed, and returns what happens as the front wheel crosses the line.
 fn jolts_pedaling(from: Str, to: Str) -> List<Event> {
@@ -37,11 +32,6 @@ test jolts_pedaling {
   ".", "-" => []
 }
 
-// Faces up the map, with the line 92 behind the front axle.
-pub fn past_the_line(top: Str, bottom: Str, latches: Latches = tight) -> Ride {
-  aimed_at(split_town(top, bottom), point(180.0, 1070.0), 0.0, latches)
-}
-
 fn jolts_backing(from: Str, to: Str) -> List<Event> {
   var ride = past_the_line(from, to)
   events_of(edit ride, Controls { brake: true }, 90)
@@ -64,8 +54,7 @@ test "backing over a curb wears every latch, and opens one that it beats" {
 }
 
 test "luggage has its front wheel up, and is scooted over a curb without a jolt" {
-  undone = Latches { frame: :open, stem: :open, seat: :open }
-  var ride = aimed_at(split_town(".", ","), point(180.0, 1200.0), 50.0, undone)
+  var ride = aimed_at(split_town(".", ","), point(180.0, 1200.0), 50.0, all_open)
   expect events_of(edit ride, Controls { pedal: true }, 360).is_empty()
   expect ride.motion.bike.hinge.y < 1100.0
 }

@@ -1,12 +1,9 @@
-import math { pi }
 import ./days { Day }
 import ./handling { Controls, Latches }
-import ./latch { shut_with }
+import ./helpers/riding { bounced, coasting, launched, pedaling, ridden, winding }
+import ./helpers/runway { at_row, facing_door, stuck_on_thursday }
 import ./pilot { Pilot }
-import ./ride { Slide, launched }
-import ./runway { at_row, coasting, pedaling, ridden, winding }
-import ./vector { point }
-import ./wind_up { bounced }
+import ./ride { Slide }
 
 test "a ride that boards is told apart by when it folded" {
   expect ending_of(ridden(at_row(7, 80.0, (9, 9, 9)), pedaling)) == :ideal
@@ -22,18 +19,6 @@ test "a brush with the side of the door is forgiven, and a crash into it isn't" 
 test "a bicycle that's left half in the door is stuck, and one on the platform has missed it" {
   expect ending_of(ridden(at_row(7, 70.0, (100, 100, 100)), pedaling)) == :stuck
   expect ending_of(ridden(at_row(7, 70.0, (100, 100, 100)), Controls {})) == :missed
-}
-
-pub fn facing_door(day: Day, distance: F64, latches: Latches) -> Ride {
-  town = day.town()
-  Ride.start(town, point(town.door.x, distance), -pi / 2.0, latches, 30)
-    else panic("there's no room to start")
-}
-
-// The front axle starts past the strip, so nothing jolts on the way to the door.
-pub fn stuck_on_thursday(ticks: Int) -> Ride {
-  loose = Latches { frame: shut_with(30), stem: shut_with(30), seat: shut_with(30) }
-  ridden(facing_door(:thursday, 150.0, loose), pedaling, ticks)
 }
 
 // Pressing on for longer slews the bicycle round in the doorway, so it has to be steered back in.

@@ -1,18 +1,14 @@
 import ./days { Day }
 import ./handling { Controls }
-import ./ride { launched }
-import ./runway { at_row, pedaling, ridden, winding }
-import ./yard { events_of, facing_house }
+import ./helpers/riding { coasting, events_of, launched, pedaling, ridden, winding }
+import ./helpers/runway { at_row }
+import ./helpers/yard { facing_house }
 
 test "two curbs open Monday's frame, and a burst shuts it" {
-  var ride = Day.monday.ride(), events = List<Event>()
-  for tick in 0..420 {
-    before = copy ride
-    ride.step(Controls { pedal: true, burst: tick == 380 })
-    events.extend(events_between(before, ride))
-  }
-
-  expect events == [Event.bump(28), :bump(28), :opened("Frame"), :burst, :relatched]
+  var ride = Day.monday.ride()
+  expect events_of(edit ride, pedaling, 380) == [Event.bump(28), :bump(28), :opened("Frame")]
+  expect events_of(edit ride, Controls { pedal: true, burst: true }, 1) == [Event.burst]
+  expect events_of(edit ride, pedaling, 39) == [Event.relatched]
 }
 
 test "a latch that opens is called by its own name" {
@@ -22,14 +18,8 @@ test "a latch that opens is called by its own name" {
 }
 
 test "a missed train is reported once" {
-  var ride = Day.monday.ride(), events = List<Event>()
-  for _ in 0..6010 {
-    before = copy ride
-    ride.step(Controls {})
-    events.extend(events_between(before, ride))
-  }
-
-  expect events == [Event.missed]
+  var ride = Day.monday.ride()
+  expect events_of(edit ride, coasting, 6010) == [Event.missed]
 }
 
 // Winds up at rest, and returns what happens in the tick of letting go, at top speed.

@@ -1,8 +1,8 @@
 import ./days { Day }
 import ./handling { Controls }
+import ./helpers/riding { pedaling, ridden }
 import ./pilot { Pilot }
 import ./ride { Ride }
-import ./runway { pedaling, ridden }
 
 // The dots go into Tuesday's maze at (1920, 2580), heading right.
 fn short_of_maze(distance: F64, is_hurried: Bool = false) -> Ride {

@@ -2,16 +2,18 @@ import math { pi }
 import ./days { Day }
 import ./events { Event }
 import ./geometry { Capsule }
+import ./helpers/riding {
+  all_open, events_of, holds, launched, moved, pedaling, ridden, started, tight,
+}
+import ./helpers/runway { at_row }
+import ./helpers/yard { aimed_at, facing_house, house_front, yard }
 import ./latch { Hold }
-import ./runway { at_row, pedaling, ridden }
 import ./tiles { Tile }
 import ./town { center_of }
-import ./vector { direction, point }
-import ./yard { aimed_at, events_of, facing_house, house_front, tight, yard }
+import ./vector { point }
 
-pub fn holds(ride: Ride) -> (Int, Int, Int) {
-  (ride.latches.frame.hold(), ride.latches.stem.hold(), ride.latches.seat.hold())
-}
+// No other test file may build a Ride, so `moved` and `launched` in helpers/ go through this.
+pub fn copy_for_tests(ride: Ride, motion: Motion) -> Ride { Ride { ..ride, motion } }
 
 // The front wheel reaches the first curb after 164 ticks, and the second after 246.
 test "a curb at top speed is a jolt of 28, which wears each latch by 14" {
@@ -109,15 +111,13 @@ test "a bicycle that comes undone in an alley stays hinged until there's room to
     ###,###
     """
 
-  undone = Latches { frame: :open, stem: :open, seat: :open }
-  start = Ride.start(Frozen.of(Town(alley, 80.0)), center_of(3, 6), -pi / 2.0, undone, 10)
-    else panic("there's no room to start")
+  start = started(Frozen.of(Town(alley, 80.0)), center_of(3, 6), -pi / 2.0, all_open)
   expect ridden(start, pedaling, 60).stance() == :hinged
   expect ridden(start, pedaling, 240).motion.bike.is_folded()
 
   // Half of it in the alley is enough, on the way out or on the way in.
   for (row, course) in [(4, -pi / 2.0), (3, pi / 2.0)] {
-    half_in = Ride.start(start.town, center_of(3, row), course, undone, 10)
+    half_in = Ride.start(start.town, center_of(3, row), course, all_open, 10)
     expect half_in?.stance() == :hinged
   }
 }
@@ -201,16 +201,6 @@ fn lined_up(target: Target, latches: Latches, slant: F64 = 0.0) -> Ride {
   (from, to) = (part.capsule.from, part.capsule.to)
   aside = house_front.x - (if from.y < to.y { from.x } else { to.x })
   moved(ride, point(aside, target.face + 10.0 - part.capsule.bounds().top))
-}
-
-fn moved(ride: Ride, by: Vector) -> Ride {
-  bike = Bike { ..ride.motion.bike, hinge: ride.motion.bike.hinge + by }
-  Ride { ..ride, motion: Motion { ..ride.motion, bike } }
-}
-
-pub fn launched(ride: Ride, speed: F64, back: F64) -> Ride {
-  rolling = Ride { ..ride, motion: Motion { ..ride.motion, speed } }
-  moved(rolling, direction(ride.motion.course) * -back)
 }
 
 // Rides until something is in the way, and presses on for a second. Returns the speed that the
@@ -343,8 +333,7 @@ test "handlebars that jam in the door jolt as a square hit does" {
 
 test "a bicycle that scrapes along an alley still crashes at its end" {
   alley = "===D===\n#######\n" + "###,###\n".repeat(6)
-  start = Ride.start(Frozen.of(Town(alley, 80.0)), center_of(3, 6), -pi / 2.0, tight, 10)
-    else panic("there's no room to start")
+  start = started(Frozen.of(Town(alley, 80.0)), center_of(3, 6), -pi / 2.0, tight)
   var ride = launched(start, 700.0, F64(each(0..6)))
   controls = Controls { pedal: true, steer: each(-1.0, 0.3, 1.0) }
   expect events_of(edit ride, controls, 120) == [Event.crash(25)]

@@ -3,10 +3,9 @@ import ./bike { Bike }
 import ./days { Day }
 import ./geometry { Capsule, Solid, around }
 import ./handling { Controls, Latches }
-import ./ride { Ride }
-import ./runway { ridden }
+import ./helpers/riding { ridden, started, tight }
+import ./helpers/yard { yard }
 import ./vector { direction, point }
-import ./yard { tight, yard }
 
 const bollard = point(1620.0, 1260.0)
 
@@ -17,14 +16,8 @@ fn side_of_rear_wheel(bike: Bike) -> F64 {
 
 // The bicycle turns right on the spot, which brings its rear wheel round toward the bollard.
 test "a burst doesn't whip the rear wheel through a bollard" {
-  start = Ride.start(
-    Frozen.of(yard(:bollard, length: 1)),
-    bollard + point(0.0, 115.0),
-    0.0,
-    Latches { ..tight, frame: :open },
-    10,
-  ) else panic("there's no room to start")
-
+  town = Frozen.of(yard(:bollard, length: 1))
+  start = started(town, bollard + point(0.0, 115.0), 0.0, Latches { ..tight, frame: :open })
   beside = ridden(start, Controls { steer: 1.0 }, each(100..110))
   expect side_of_rear_wheel(beside.motion.bike) < 0.0
   expect side_of_rear_wheel(ridden(beside, Controls { burst: true }, 1).motion.bike) < 0.0
@@ -78,8 +71,7 @@ test "however it's swung about, no part goes through a bollard" (
   side = if is_leftward { -1.0 } else { 1.0 }
   latches = Latches { ..tight, frame: :open, stem: if is_stem_open { :open } else { tight.stem } }
   place = bollard + point(0.0, side * F64(distance))
-  start = Ride.start(Frozen.of(yard(:bollard, length: 1)), place, 0.0, latches, 10)
-    else panic("there's no room to start")
+  start = started(Frozen.of(yard(:bollard, length: 1)), place, 0.0, latches)
   solids = start.town.solids.filter(solid => solid.bounds().meets(around(bollard, 0.0)))
 
   var ride = ridden(start, Controls { steer: side }, Int(turning))

@@ -1,7 +1,7 @@
 import ./days { Day }
 import ./handling { Controls }
+import ./helpers/runway { at_row }
 import ./latch { Hold }
-import ./runway { at_row }
 
 test "a latch is heard from when it's worn loose until it opens, and at no other time" {
   var ride = Day.monday.ride(), heard = 0

@@ -1,16 +1,11 @@
 import ./days { Day }
 import ./events { Event, events_between }
 import ./handling { Controls }
-import ./ride { Ride, holds }
-import ./runway { at_row, coasting, pedaling, ridden, winding }
-import ./yard { facing_house }
+import ./helpers/riding { bounced, coasting, holds, pedaling, ridden, winding }
+import ./helpers/runway { at_row }
+import ./helpers/yard { facing_house }
 
 const pedaling_and_winding = Controls { pedal: true, bounce: true }
-
-// Winds up for some ticks, and rides the tick of letting go.
-pub fn bounced(start: Ride, ticks: Int, controls: Controls = coasting) -> Ride {
-  ridden(ridden(start, Controls { ..controls, bounce: true }, ticks), controls, 1)
-}
 
 test "a bounce is one jolt of half the ticks wound up, rounded down, and at most 40" {
   (ticks, jolt) = each((1, 0), (2, 1), (3, 1), (61, 30), (79, 39), (80, 40), (600, 40))

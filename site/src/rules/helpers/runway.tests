@@ -1,10 +1,12 @@
 // Helpers for tests that ride straight at the train.
 import math { pi }
-import ./handling { Controls, Latches }
-import ./latch { Hold, shut_with }
-import ./ride { Ride }
-import ./town { Town, center_of }
-import ./vector { point }
+import ../days { Day }
+import ../handling { Latches }
+import ../latch { Hold, shut_with }
+import ../ride { Ride }
+import ../town { Town, center_of }
+import ../vector { point }
+import ./riding { pedaling, ridden, started }
 
 // There are two curbs and then the rumble strip, all in line with the door.
 const runway = """
@@ -29,10 +31,6 @@ const runway = """
   ,,,,,,,
   """
 
-pub const coasting = Controls {}
-pub const pedaling = Controls { pedal: true }
-pub const winding = Controls { bounce: true }
-
 pub fn at_row(
   row: Int,
   door_width: F64,
@@ -46,17 +44,21 @@ pub fn at_row(
     seat: shut_with(holds.2),
   }
 
-  Ride.start(
+  started(
     Frozen.of(Town(runway, door_width)),
     center_of(3, row) + point(off_center, behind),
     -pi / 2.0,
     latches,
-    10,
-  ) else panic("there's no room to start")
+  )
 }
 
-pub fn ridden(start: Ride, controls: Controls, ticks: Int = 1200) -> Ride {
-  var ride = copy start
-  for _ in 0..ticks { ride.step(controls) }
-  ride
+pub fn facing_door(day: Day, distance: F64, latches: Latches) -> Ride {
+  town = day.town()
+  started(town, point(town.door.x, distance), -pi / 2.0, latches, seconds: 30)
+}
+
+// The front axle starts past the strip, so nothing jolts on the way to the door.
+pub fn stuck_on_thursday(ticks: Int) -> Ride {
+  loose = Latches { frame: shut_with(30), stem: shut_with(30), seat: shut_with(30) }
+  ridden(facing_door(:thursday, 150.0, loose), pedaling, ticks)
 }

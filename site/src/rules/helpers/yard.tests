@@ -1,13 +1,11 @@
 // Helpers for tests that ride into things, across a paved yard that has no bumps of its own.
 import math { pi }
-import ./events { Event, events_between }
-import ./handling { Controls, Latches }
-import ./ride { Ride }
-import ./tiles { Tile }
-import ./town { Town }
-import ./vector { Vector, direction, point }
-
-pub const tight = Latches { frame: :shut(100, 0), stem: :shut(100, 0), seat: :shut(100, 0) }
+import ../handling { Latches }
+import ../ride { Ride }
+import ../tiles { Tile }
+import ../town { Town }
+import ../vector { Vector, direction, point }
+import ./riding { started, tight }
 
 // How far the front of a straight bicycle's tire is from its hinge.
 const nose = 138.0
@@ -21,8 +19,7 @@ pub fn aimed_at(
   slant: F64 = 0.0,
 ) -> Ride {
   course = slant - pi / 2.0
-  Ride.start(Frozen.of(town), target - direction(course) * (nose + run_up), course, latches, 10)
-    else panic("there's no room to start")
+  started(Frozen.of(town), target - direction(course) * (nose + run_up), course, latches)
 }
 
 // A yard with a run of one tile across the middle of row 10, which goes from 1200 to 1320.
@@ -38,16 +35,4 @@ pub const house_front = point(1620.0, 1331.0)
 
 pub fn facing_house(run_up: F64, latches: Latches = tight) -> Ride {
   aimed_at(yard(:house), house_front, run_up, latches)
-}
-
-// Rides on, and returns all that happened on the way.
-pub fn events_of(edit ride: Ride, controls: Controls, ticks: Int) -> List<Event> {
-  var events = List<Event>()
-  for _ in 0..ticks {
-    before = copy ride
-    ride.step(controls)
-    events.extend(events_between(before, ride))
-  }
-
-  events
 }
