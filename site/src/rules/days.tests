@@ -99,6 +99,19 @@ test "every way to a train has to turn inside an alley" {
   expect has_straight_way_to_train("=D=\n#,#\n#,#\n#,#\n,,,\n,,,", (0, 5))
 }
 
+// Whether the bicycle fits with its hinge anywhere in a square of a map. The places are 2 apart, so
+// the walls are shaved by 2 to make sure that no fit is missed between them.
+fn fits(bike: Bike, map: Str, left: Int, top: Int, side: Int) -> Bool {
+  walls = Town(map, 100.0).solids.map(solid => Solid { ..solid, radius: solid.radius - 2.0 })
+  for x in left..left + side by 2 {
+    for y in top..top + side by 2 {
+      if Bike { ..bike, hinge: point(F64(x), F64(y)) }.is_clear_of(walls) { return true }
+    }
+  }
+
+  false
+}
+
 // A bend is this with two of its arms walled up, and a fork with one, so they have less room still.
 const crossroads = """
   ===D===
@@ -109,18 +122,7 @@ const crossroads = """
   ###,###
   """
 
-// Whether the bicycle fits anywhere in the crossroads. The places are 2 apart, so the walls are
-// shaved by 2 to make sure that no fit is missed between them.
-fn fits_at_crossroads(bike: Bike) -> Bool {
-  walls = Town(crossroads, 100.0).solids.map(solid => Solid { ..solid, radius: solid.radius - 2.0 })
-  for x in 240..600 by 2 {
-    for y in 240..600 by 2 {
-      if Bike { ..bike, hinge: point(F64(x), F64(y)) }.is_clear_of(walls) { return true }
-    }
-  }
-
-  false
-}
+fn fits_at_crossroads(bike: Bike) -> Bool { fits(bike, crossroads, 240, 240, 360) }
 
 // The crossroads looks the same from all four sides, so one diagonal stands for them all.
 test "no straight bicycle fits across a place where alleys meet" {
@@ -146,18 +148,7 @@ const corner = """
   #,#####
   """
 
-// Whether the bicycle fits anywhere in the corner. The places are 2 apart, so the walls are shaved
-// by 2 to make sure that no fit is missed between them.
-fn fits_in_corner(bike: Bike) -> Bool {
-  walls = Town(corner, 100.0).solids.map(solid => Solid { ..solid, radius: solid.radius - 2.0 })
-  for x in 120..360 by 2 {
-    for y in 240..480 by 2 {
-      if Bike { ..bike, hinge: point(F64(x), F64(y)) }.is_clear_of(walls) { return true }
-    }
-  }
-
-  false
-}
+fn fits_in_corner(bike: Bike) -> Bool { fits(bike, corner, 120, 240, 240) }
 
 // To get round, a straight bicycle would have to lie across the corner at some moment, facing one
 // way or the other. It's tried with its stem and its seat both up and down.
