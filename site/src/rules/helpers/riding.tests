@@ -28,6 +28,9 @@ pub fn moved(ride: Ride, by: Vector) -> Ride {
   copy_for_tests(ride, Motion { ..ride.motion, bike })
 }
 
+// A speed to launch a ride at. The fastest is that of a burst.
+pub type Speed = Int where 200 <= it <= 960
+
 // Sets a ride rolling at a speed, from a place that's further back along its course.
 pub fn launched(ride: Ride, speed: F64, back: F64) -> Ride {
   rolling = copy_for_tests(ride, Motion { ..ride.motion, speed })
