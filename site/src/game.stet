@@ -3,10 +3,9 @@ import ./controls { Control }
 import ./effects
 import ./records
 import ./rules/camera { Camera, pace }
+import ./rules/clock { tick, ticks_per_second }
 import ./rules/days { Day }
 import ./rules/events { events_between }
-import ./rules/handling { tick }
-import ./rules/latch { ticks_per_second }
 import ./rules/pilot { Pilot }
 import ./rules/tunes { notes_for, rattles }
 import ./sound { Speaker }

@@ -1,8 +1,8 @@
 // All that's shown over the picture during a ride.
 import icons { Icon }
 import ../game
-import ../rules/advice { advice_for, seconds_text }
-import ../rules/latch { ticks_per_second }
+import ../rules/advice { advice_for }
+import ../rules/clock { seconds_text, ticks_per_second }
 import ../sound
 import ../touch { Button }
 import ./gauges { Gauges }

@@ -1,6 +1,6 @@
 import ../game
 import ../records
-import ../rules/advice { seconds_text }
+import ../rules/clock { seconds_text }
 import ../rules/days { Day }
 import ../touch { Button }
 import ./help { Help }

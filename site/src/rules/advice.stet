@@ -1,5 +1,5 @@
 // What the rider would like to know: what the next bump will do, and what to try now.
-import ./latch { Jolt, Latch, ticks_per_second }
+import ./latch { Jolt, Latch }
 import ./ride { Ride, jolt_of, slowest_ideal_bounce }
 import ./route { Route }
 import ./tiles { Ground }
@@ -130,20 +130,3 @@ pub fn advice_for(ride: Ride, route: Route) -> Advice {
   if to_corner is some(distance) and distance <= corner_warning { return :corner }
   if frame.is_rattling() { :rattling } else { :follow }
 }
-
-// The tenths of a second that are shown for a time. They're rounded down, as a star's seconds are.
-pub fn tenths_shown(ticks: Int) -> Int {
-  // A clock shows 0.0 only when time has run out, and is never out by as much as a tenth.
-  claim if ticks >= 0 {
-    (result == 0) == (ticks == 0) and (result * 12 - ticks).abs() < 12
-  }
-
-  if ticks == 0 { 0 } else { max(ticks / (ticks_per_second / 10), 1) }
-}
-
-pub fn seconds_text(ticks: Int) -> Text {
-  tenths = tenths_shown(ticks)
-  "{tenths / 10}.{tenths % 10}"
-}
-
-expect seconds_text(0) == "0.0" and seconds_text(1) == "0.1" and seconds_text(6000) == "50.0"

@@ -1,6 +1,7 @@
+import ./clock { tick }
 import ./days { Day }
 import ./geometry { around }
-import ./handling { Controls, tick }
+import ./handling { Controls }
 import ./helpers/riding { launched, pedaling, ridden, winding }
 import ./helpers/runway { at_row }
 import ./pilot { Pilot }

@@ -2,11 +2,10 @@
 // is 120 units wide.
 import math { pi }
 import ./bike { Bike, widest_swing }
-import ./latch { Jolt, Latch, ticks_per_second }
+import ./clock { tick }
+import ./latch { Jolt, Latch }
 import ./tiles { Ground }
 import ./vector { approach, direction, turn_between }
-
-pub const tick = 1.0 / F64(ticks_per_second)
 
 // Steering goes from -1, hard left, to 1, hard right.
 pub data Controls {

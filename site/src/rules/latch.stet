@@ -1,6 +1,5 @@
 // A latch, and what a jolt does to it. Jolts and holds are measured on the same scale.
 
-pub const ticks_per_second = 120
 pub const hardest_jolt = 40
 
 // A latch rattles for at least this many ticks before it opens, which is half a second.

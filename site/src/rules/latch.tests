@@ -1,3 +1,5 @@
+import ./clock { ticks_per_second }
+
 fn left_alone(latch: Latch, ticks: Int) -> Latch {
   var later = latch
   for _ in 0..ticks { later = later.after(0) }

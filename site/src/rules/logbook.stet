@@ -1,8 +1,7 @@
 // The stars that a ride earns, and the best of each day.
 import json { Json }
-import ./advice { seconds_text, tenths_shown }
+import ./clock { seconds_text, tenths_shown, ticks_per_second }
 import ./days { Day }
-import ./latch { ticks_per_second }
 import ./ride { Ride }
 
 // A train that was caught.

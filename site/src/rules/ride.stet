@@ -3,9 +3,10 @@
 import math
 import ./bike { Bike }
 import ./carriage { is_aboard }
+import ./clock { ticks_per_second }
 import ./collision { crash_speed, is_short_move }
 import ./handling { Controls, Latches, Motion, Stance }
-import ./latch { Jolt, hardest_jolt, is_fair, shut_with, ticks_per_second }
+import ./latch { Jolt, hardest_jolt, is_fair, shut_with }
 import ./legs { Legs }
 import ./tiles { Ground, is_bump }
 import ./town { Town }

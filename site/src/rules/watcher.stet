@@ -1,8 +1,9 @@
 // The rules of latches and bounces as a player would put them, proved for whole rides. The page
 // never runs this.
+import ./clock { ticks_per_second }
 import ./days { Day }
 import ./handling { Controls }
-import ./latch { Latch, ticks_per_second }
+import ./latch { Latch }
 import ./ride { Ride, latches_in_a_tick }
 
 // All that a player can do in a tick. A pause or a canceled touch may interrupt them just before
