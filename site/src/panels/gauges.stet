@@ -1,7 +1,7 @@
 // The state of the bicycle: each latch's hold against the next jolt, its width, and the rider's
 // legs.
 import ../game
-import ../rules/advice { Forecast, forecast_for, is_about_to_go }
+import ../rules/forecast { Forecast, forecast_for, is_about_to_go }
 import ../rules/latch { Latch }
 
 pub view Gauges() {
