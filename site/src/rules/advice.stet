@@ -1,10 +1,13 @@
 // What the rider is told to try now.
 import ./ride { Ride, slowest_ideal_bounce }
 import ./route { Route }
-import ./vector { point }
 
 // How far along the dots a tight corner is announced.
 const corner_warning = 900.0
+
+// Nearer the door than these, a bicycle is told how to board, and luggage to steer in.
+const approach_distance = 1100.0
+const slide_distance = 500.0
 
 pub table Advice | text: Str {
   follow         | "Follow the pink dots. The faster you take a curb, the harder it jolts."
@@ -27,13 +30,13 @@ pub fn advice_for(ride: Ride, route: Route) -> Advice {
   claim (result is :luggage | :boxed_in | :slide) == (ride.stance() == :luggage)
 
   (bike, frame) = (ride.motion.bike, ride.latches.frame)
-  from_door = (bike.hinge - point(ride.town.door.x, 0.0)).length()
+  from_door = ride.town.door.distance_to(bike.hinge)
   if ride.stance() == :luggage {
-    if from_door < 500.0 { return :slide }
+    if from_door < slide_distance { return :slide }
     return if ride.town.is_alley(bike.hinge) { :boxed_in } else { :luggage }
   }
 
-  if from_door < 1100.0 and not ride.town.is_alley(bike.hinge) {
+  if from_door < approach_distance and not ride.town.is_alley(bike.hinge) {
     is_crawling = ride.motion.speed < slowest_ideal_bounce
     is_too_late = is_crawling and ride.town.is_past_strip(bike.front_axle())
     return if is_too_late { :back_out } else { :approach }

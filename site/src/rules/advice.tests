@@ -8,7 +8,7 @@ import ./helpers/riding {
 import ./helpers/runway { at_row, stuck_on_thursday }
 import ./pilot { Pilot }
 import ./town { center_of }
-import ./vector { Vector, turn_between }
+import ./vector { Vector, point, turn_between }
 
 fn advice_on(ride: Ride, day: Day = :monday) -> Advice { advice_for(ride, day.route()) }
 
@@ -174,6 +174,18 @@ test "the advice to hit the strip goes only once the axle is past it, at under 3
     (300.0, 0.0, Advice.approach),
   )
   expect advice_on(on_monday(point(1020.0, y), up_the_map, speed)) == advice
+}
+
+// Monday's door is at (1020, 0), and the hinge starts 100 behind the front axle.
+test "the advice turns to the door within 1100 of it, or within 500 for luggage" {
+  (distance, latches, advice) = each(
+    (1099.0, tight, Advice.approach),
+    (1101.0, tight, Advice.follow),
+    (499.0, all_open, Advice.slide),
+    (501.0, all_open, Advice.luggage),
+  )
+  ride = on_monday(point(1020.0, distance - 100.0), up_the_map, 0.0, latches: latches)
+  expect advice_on(ride) == advice
 }
 
 // Monday's dots run along y = 3060, and turn in the open at x = 3660, 840 from the alley's corner.

@@ -8,6 +8,10 @@ import ./vector { Vector, direction, point }
 const street_span = 1300.0
 const door_span = 860.0
 
+// A slide is shown in slow motion if it's nearer the door than this, and faster than this.
+const slow_motion_distance = 420.0
+const slow_motion_speed = 200.0
+
 // The span is how much of the town fits across the shorter side of the picture.
 pub data Camera { center: Vector, span: F64 }
 
@@ -80,7 +84,7 @@ pub fn Camera.sight(self, window: Vector) -> Bounds {
 
 // How fast the game runs. The last slide into the train is shown in slow motion, clock and all.
 pub fn pace(ride: Ride) -> F64 {
-  is_near_door = (ride.motion.bike.hinge - point(ride.town.door.x, 0.0)).length() < 420.0
-  is_sliding = ride.slide is not none and ride.motion.speed > 200.0
+  is_near_door = ride.town.door.distance_to(ride.motion.bike.hinge) < slow_motion_distance
+  is_sliding = ride.slide is not none and ride.motion.speed > slow_motion_speed
   if is_near_door and is_sliding and ride.outcome() == :riding { 0.5 } else { 1.0 }
 }

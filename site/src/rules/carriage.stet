@@ -2,6 +2,7 @@
 // one open door.
 import ./bike { Bike }
 import ./geometry { Bounds, Solid }
+import ./vector { Vector, point }
 
 pub const wall = 44.0
 pub const depth = 380.0
@@ -11,6 +12,9 @@ pub const lobby_width = 340.0
 pub const reach = 9000.0
 
 pub data Door { x: F64, width: F64 }
+
+// Measured from the middle of the door, at the platform's edge.
+pub fn Door.distance_to(self, place: Vector) -> F64 { (place - point(@x, 0.0)).length() }
 
 // The side walls end in round jambs, which guide in anything that's narrow enough.
 pub fn Door.side_walls(self) -> List<Solid> {

@@ -4,7 +4,6 @@ import ./handling { Controls }
 import ./helpers/riding { Speed, launched }
 import ./helpers/runway { at_row }
 import ./latch { Hold }
-import ./vector { point }
 
 // From too narrow for any shape, to wide enough for the handlebars.
 type Doorway = Int where 30 <= it <= 100
