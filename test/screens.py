@@ -1,9 +1,9 @@
 #!/usr/bin/env -S python3 -B
 """Checks that a ride can be seen and played on small screens, and with larger text."""
 import itertools
+import json
 import os
-import pathlib
-import re
+import subprocess
 
 from support.chromium import open_tab
 
@@ -24,9 +24,6 @@ SIDEWAYS = [
 OTHER_SCREENS = [(*size, font_size) for size in UPRIGHT + SIDEWAYS for font_size in [16, 24]]
 
 DAYS = ["monday", "tuesday", "wednesday", "thursday", "friday"]
-
-RULES = pathlib.Path("site/src/rules/advice.stet").read_text()
-ADVICE = re.findall(r'\| "(.+)"', re.search(r"table Advice .*?\n}", RULES, re.DOTALL)[0])
 
 # The longest things that the gauges say, and where.
 LONG_READINGS = [
@@ -110,9 +107,18 @@ def write(tab, texts):
         for (const element of document.querySelectorAll(selector)) element.textContent = text""")
 
 
+def ask_for_advice():
+    """Has Stet list every piece of advice, so that none can be missed."""
+    rules, listing = "site/src/rules/advice.stet", "Advice.all.map(advice => advice.text)"
+    reply = subprocess.check_output(["stet", "eval", "--json", rules, listing])
+    texts = json.loads(json.loads(reply)["lines"][0]["cases"][0]["results"][0])
+    assert len(texts) == 10, texts
+    return texts
+
+
 # A ride that's waiting to start draws nothing afresh, so the words can be put in by hand.
 def the_dashboard_fits_whatever_it_says(tab):
-    assert len(ADVICE) >= 9
+    all_advice = ask_for_advice()
     for day in DAYS:
         start(tab, day)
 
@@ -121,7 +127,7 @@ def the_dashboard_fits_whatever_it_says(tab):
         tab.evaluate("document.querySelectorAll('.hold').forEach(it => it.classList.add('beaten'))")
         for screen in PHONES + OTHER_SCREENS:
             tab.set_screen(*screen)
-            for advice, readings in zip(ADVICE, itertools.cycle(LONG_READINGS)):
+            for advice, readings in zip(all_advice, itertools.cycle(LONG_READINGS)):
                 write(tab, {".coach": advice, **readings})
                 check_dashboard(tab, screen, f"on {day}, saying {advice!r}")
 
