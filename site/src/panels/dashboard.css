@@ -1,6 +1,18 @@
-/* The dashboard has to fit the window, so it and its panels are sized in pixels, and don't grow
-   with the browser's text. The camera counts on that too. */
+/* The dashboard has to fit the window, so its panels mustn't grow with the browser's text. They use
+   --unit, which is the usual text size, where other styles would use a rem. `dashboard_depth` in
+   rules/camera.stet adds up their heights, so keep it in step. */
 .dashboard {
+  --unit: 16px;
+
+  --space-small: calc(0.2 * var(--unit));
+  --space: calc(0.4 * var(--unit));
+  --space-large: calc(0.6 * var(--unit));
+
+  --words: calc(0.85 * var(--unit));
+  --words-small: calc(0.75 * var(--unit));
+  --words-smaller: calc(0.7 * var(--unit));
+  --words-smallest: calc(0.65 * var(--unit));
+
   position: absolute;
   inset: 12px;
   display: grid;
@@ -13,7 +25,7 @@
 }
 
 .departures {
-  padding: 9.6px 16px 6.4px;
+  padding: var(--space-large) var(--unit) var(--space);
   border-radius: 10px;
   background: var(--ink);
   color: var(--amber);
@@ -24,15 +36,15 @@
   margin: 0;
   color: var(--paper);
   font: inherit;
-  font-size: 13.6px;
+  font-size: var(--words);
   font-weight: 700;
 }
-.departures p { margin: 0; font-size: 12px }
-.departures .clock { font-size: 41.6px; font-weight: 700; line-height: 1.1 }
+.departures p { margin: 0; font-size: var(--words-small) }
+.departures .clock { font-size: calc(2.6 * var(--unit)); font-weight: 700; line-height: 1.1 }
 .clock.urgent { color: #ff8a9e }
 
-.corner { display: flex; align-items: start; gap: 6.4px }
-.buttons { display: grid; gap: 6.4px }
+.corner { display: flex; align-items: start; gap: var(--space) }
+.buttons { display: grid; gap: var(--space) }
 .buttons button {
   --size: 32px;
   width: var(--size);
@@ -58,18 +70,18 @@
   display: grid;
   grid-template: "steering coach pedals" 1fr "steering gauges pedals" / auto 1fr auto;
   place-items: end center;
-  gap: 6.4px;
+  gap: var(--space);
 }
 
 .coach {
   grid-area: coach;
   margin: 0;
-  padding: 4.8px 14.4px;
+  padding: calc(0.3 * var(--unit)) calc(0.9 * var(--unit));
   border: 2px solid var(--ink);
   border-radius: 16px;
   background: var(--paper);
   color: var(--ink);
-  font-size: 15.2px;
+  font-size: calc(0.95 * var(--unit));
   font-weight: 600;
   text-align: center;
 }
@@ -80,9 +92,9 @@
 
 @media (max-width: 700px), (max-height: 500px),
   (any-pointer: coarse) and (orientation: landscape) and (width < 800px) {
-  .dashboard { inset: 6.4px }
-  .departures { padding: 6.4px 9.6px 3.2px }
-  .departures h1 { font-size: 11.2px }
-  .departures .clock { font-size: 27.2px }
-  .coach { padding: 2.4px 9.6px; font-size: 12px }
+  .dashboard { inset: var(--space) }
+  .departures { padding: var(--space) var(--space-large) var(--space-small) }
+  .departures h1 { font-size: var(--words-smaller) }
+  .departures .clock { font-size: calc(1.7 * var(--unit)) }
+  .coach { padding: calc(0.15 * var(--unit)) var(--space-large); font-size: var(--words-small) }
 }

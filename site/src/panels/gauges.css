@@ -2,9 +2,9 @@
   grid-area: gauges;
   display: grid;
   grid-template-columns: repeat(6, 1fr);
-  gap: 4.8px 17.6px;
-  width: min(100%, 864px);
-  padding: 8.8px 16px 6.4px;
+  gap: calc(0.3 * var(--unit)) calc(1.1 * var(--unit));
+  width: min(100%, 54 * var(--unit));
+  padding: calc(0.55 * var(--unit)) var(--unit) var(--space);
   border-radius: 10px;
   background: var(--ink);
   color: var(--paper);
@@ -13,16 +13,16 @@
 .gauge {
   display: grid;
   grid-template-columns: 1fr auto;
-  gap: 2.4px;
+  gap: calc(0.15 * var(--unit));
   min-width: 0;
-  font-size: 13.6px;
+  font-size: var(--words);
   line-height: 1.2;
   white-space: nowrap;
 }
 
 .gauge span { font-weight: 600 }
 .gauge b { font-variant-numeric: tabular-nums }
-.gauge small { grid-column: 1 / -1; color: var(--state); font-size: 12px }
+.gauge small { grid-column: 1 / -1; color: var(--state); font-size: var(--words-small) }
 .bump { --state: #fff }
 .legs { --state: var(--bike) }
 
@@ -56,11 +56,11 @@
   (any-pointer: coarse) and (orientation: landscape) and (max-width: 1080px) {
   .gauges {
     grid-template-columns: repeat(3, 1fr) 1.5fr 1fr 1fr;
-    column-gap: 11.2px;
-    padding: 5.6px 9.6px 3.2px;
+    column-gap: calc(0.7 * var(--unit));
+    padding: calc(0.35 * var(--unit)) var(--space-large) var(--space-small);
   }
-  .gauge { font-size: 11.2px }
-  .gauge small { font-size: 10.4px }
+  .gauge { font-size: var(--words-smaller) }
+  .gauge small { font-size: var(--words-smallest) }
 }
 
 @media (max-width: 700px) {
@@ -70,7 +70,10 @@
 
 /* Between the thumb pads, six gauges in a row are too narrow for their words to be on one line. */
 @media (any-pointer: coarse) and (orientation: landscape) and (700px < width < 800px) {
-  .gauges { grid-template-columns: repeat(3, 1fr) 1.55fr 1.15fr 0.9fr; column-gap: 9.6px }
-  .gauge { font-size: 10.4px }
+  .gauges {
+    grid-template-columns: repeat(3, 1fr) 1.55fr 1.15fr 0.9fr;
+    column-gap: var(--space-large);
+  }
+  .gauge { font-size: var(--words-smallest) }
   .gauge small { min-height: 2.4em; white-space: normal }
 }

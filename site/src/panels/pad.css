@@ -1,4 +1,4 @@
-.pad { display: none; gap: 6.4px; align-self: end }
+.pad { display: none; gap: var(--space); align-self: end }
 .steering { grid-area: steering; grid-auto-flow: column; justify-self: start }
 .pedals {
   grid-area: pedals;
@@ -6,11 +6,15 @@
   justify-self: end;
 }
 
-/* The five columns of buttons share what the gaps, and any gauges between the pads, leave over. */
+/* The five columns of buttons share the width that isn't --taken. Held sideways, that's 80px for
+   each gauge in the row between the pads, and 48px for the two margins and five gaps, which need 45
+   on a phone. A button's word is --unit high when the button is at its widest. */
 .thumb {
-  --taken: 528px;
+  --gauges-across: 6;
+  --taken: calc(var(--gauges-across) * 80px + 48px);
   --narrowest: 56px;
-  --width: clamp(var(--narrowest), (100vw - var(--taken)) / 5, 73.6px);
+  --widest: calc(4.6 * var(--unit));
+  --width: clamp(var(--narrowest), (100vw - var(--taken)) / 5, var(--widest));
   display: grid;
   place-items: center;
   width: var(--width);
@@ -35,11 +39,12 @@
 .thumb.held { background: var(--bike) }
 
 @media (max-width: 700px) {
-  .thumb { --taken: 288px }
+  .thumb { --gauges-across: 3 }
 }
 
+/* Upright, the gauges are above the pads, which leaves only two margins and four gaps. */
 @media (orientation: portrait) {
-  .thumb { --taken: 38.4px; --narrowest: 40px }
+  .thumb { --taken: calc(6 * var(--space)); --narrowest: 40px }
 }
 
 @media (any-pointer: coarse) {

@@ -51,8 +51,17 @@ pub fn Camera.beside_title(self, window: Vector) -> Camera {
 }
 
 // The most that the advice, the gauges and the thumb pads cover of a window's bottom, in pixels.
+// Each figure is the height of one layout of panels/dashboard.css, measured with the longest advice
+// in its narrowest window and rounded up to a ten. A test in Chromium holds the page to them.
 pub fn dashboard_depth(window: Vector) -> F64 {
-  if window.x <= window.y { 280.0 } else if window.x <= 700.0 { 170.0 } else { 130.0 }
+  // Three lines of advice (60) on two rows of gauges (95) on the pads (102), with 19 of space.
+  if window.x <= window.y { return 280.0 }
+
+  // The same advice and gauges, with 13 of space. The pads are beside them.
+  if window.x <= 700.0 { return 170.0 }
+
+  // Two lines of larger advice (57) on one row of gauges (50), with 18 of space.
+  130.0
 }
 
 // The dashboard covers the bottom of the window, and is deeper in a tall one. However much the
