@@ -73,7 +73,7 @@ fn words_for(event: Event, ride: Ride) -> (Text, Tone)? {
     :bump(jolt) => ("{jolt}", :thud)
     :bounce(jolt) => ("Boing! {jolt}", :boing)
     :crash(jolt) => ("Bonk! {jolt}", :bang)
-    :opened(name) => ("{name} open!", :pop)
+    :opened(kind) => ("{kind.label} open!", :pop)
     :relatched => ("Click!", :snap)
     :boarded => (if ending_of(ride) == :ideal { "Perfect!" } else { "Aboard!" }, :cheer)
     :burst | :missed => none

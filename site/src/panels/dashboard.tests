@@ -36,6 +36,7 @@ test "the clock turns urgent once there are less than 10 seconds left" {
 test "the gauges warn of the jolt that opens the frame, and then show it open" {
   tab = ready_for("Ride Monday")
   expect holds(tab) == ["40", "75", "100"] and states(tab) == ["tight", "tight", "tight"]
+  expect tab.texts(css(".hold span")) == ["Frame", "Stem", "Seat"]
   expect tab.texts(css(".bump b")) == ["0"]
 
   tab.key_down("up")

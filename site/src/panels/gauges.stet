@@ -2,16 +2,16 @@
 // legs.
 import ../game
 import ../rules/forecast { Forecast, forecast_for, is_about_to_go }
-import ../rules/latch { Latch }
+import ../rules/latch { Latch, LatchKind }
 
 pub view Gauges() {
   live forecast = forecast_for(game.ride)
   live latches = game.ride.latches
 
   <section class="gauges" aria-label="The bicycle">
-    <Hold name="frame" label="Frame" latch={@latches.frame} forecast={@forecast}/>
-    <Hold name="stem" label="Stem" latch={@latches.stem} forecast={@forecast}/>
-    <Hold name="seat" label="Seat" latch={@latches.seat} forecast={@forecast}/>
+    for kind in LatchKind.all {
+      <Hold kind={kind} latch={@latches.get(kind)} forecast={@forecast}/>
+    }
     <NextJolt forecast={@forecast}/>
     <Fit/>
     <Legs/>
@@ -19,11 +19,11 @@ pub view Gauges() {
 }
 
 // The bar is the latch's hold, and the needle is the next jolt.
-view Hold(name: Literal, label: Str, latch: Latch, forecast: Forecast) {
+view Hold(kind: LatchKind, latch: Latch, forecast: Forecast) {
   is_beaten = is_about_to_go(latch, forecast)
 
-  <div class="gauge hold {name} {latch.state().name}" class.beaten={is_beaten}>
-    <span>{label}</span>
+  <div class="gauge hold {kind.name} {latch.state().name}" class.beaten={is_beaten}>
+    <span>{kind.label}</span>
     <b>
       if not latch.is_open() { "{latch.hold()}" }
     </b>

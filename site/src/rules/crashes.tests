@@ -31,7 +31,7 @@ test "a square hit at top speed is one crash of 25" {
 test "a square hit at top speed opens a frame that a burst has shut" {
   loose = Latches { ..tight, frame: shut_with(20) }
   expect rammed(each(595.0, 598.0, 601.0), latches: loose)
-    == ([Event.crash(25), :opened("Frame")], (0, 88, 88))
+    == ([Event.crash(25), :opened(:frame)], (0, 88, 88))
 }
 
 test "a square hit at 408 is a crash of 11, and one at 496 is a crash of 15" {

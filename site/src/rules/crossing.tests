@@ -49,7 +49,7 @@ test jolts_backing {
 test "backing over a curb wears every latch, and opens one that it beats" {
   loose = Latches { ..tight, stem: :shut(7, 60) }
   var ride = past_the_line(".", ",", latches: loose)
-  expect events_of(edit ride, Controls { brake: true }, 90) == [Event.bump(8), :opened("Stem")]
+  expect events_of(edit ride, Controls { brake: true }, 90) == [Event.bump(8), :opened(:stem)]
   expect ride.latches.frame.hold() == 96 and ride.latches.seat.hold() == 96
 }
 

@@ -1,12 +1,12 @@
 // What happened in a tick, for the page to show and sound.
-import ./latch { Jolt }
+import ./latch { Jolt, LatchKind }
 import ./ride { Ride }
 
 pub type Event =
   | bump(Jolt)
   | bounce(Jolt)
   | crash(Jolt)
-  | opened(name: Text)
+  | opened(LatchKind)
   | relatched
   | burst
   | boarded
@@ -18,14 +18,10 @@ pub fn events_between(before: Ride, after: Ride) -> List<Event> {
 
   if after.jolt > 0 { events.push(jolt_event(after)) }
 
-  (was, now) = (before.latches, after.latches)
-  for (name, then, latch) in [
-    ("Frame", was.frame, now.frame),
-    ("Stem", was.stem, now.stem),
-    ("Seat", was.seat, now.seat),
-  ] {
-    if latch.is_open() and not then.is_open() { events.push(:opened(name)) }
-    if then.is_open() and not latch.is_open() { events.push(:relatched) }
+  for kind in LatchKind.all {
+    (was_open, is_open) = (before.latches.get(kind).is_open(), after.latches.get(kind).is_open())
+    if is_open and not was_open { events.push(:opened(kind)) }
+    if was_open and not is_open { events.push(:relatched) }
   }
 
   if after.legs.is_bursting() and not before.legs.is_bursting() { events.push(:burst) }

@@ -6,15 +6,20 @@ import ./helpers/yard { facing_house }
 
 test "two curbs open Monday's frame, and a burst shuts it" {
   var ride = Day.monday.ride()
-  expect events_of(edit ride, pedaling, 380) == [Event.bump(28), :bump(28), :opened("Frame")]
+  expect events_of(edit ride, pedaling, 380) == [Event.bump(28), :bump(28), :opened(:frame)]
   expect events_of(edit ride, Controls { pedal: true, burst: true }, 1) == [Event.burst]
   expect events_of(edit ride, pedaling, 39) == [Event.relatched]
 }
 
 test "a latch that opens is called by its own name" {
-  (holds, name) = each(((9, 100, 100), "Frame"), ((100, 9, 100), "Stem"), ((100, 100, 9), "Seat"))
+  (holds, kind, label) = each(
+    ((9, 100, 100), LatchKind.frame, "Frame"),
+    ((100, 9, 100), LatchKind.stem, "Stem"),
+    ((100, 100, 9), LatchKind.seat, "Seat"),
+  )
   var ride = at_row(17, 80.0, holds)
-  expect events_of(edit ride, Controls { pedal: true }, 170) == [Event.bump(28), :opened(name)]
+  expect events_of(edit ride, pedaling, 170) == [Event.bump(28), :opened(kind)]
+  expect kind.label == label
 }
 
 test "a missed train is reported once" {

@@ -108,7 +108,7 @@ test "a curb isn't in the way if the tire would meet a parked car before its axl
 test "a curb is in the way even if the wheel would only clip its corner" {
   var ride = on_monday(point(1345.0, 2915.0), -0.75 * pi, 500.0, latches: with_loose_frame(19))
   expect reading(ride) == ("Curb", 20, true)
-  expect events_of(edit ride, pedaling, 10).has(:opened("Frame"))
+  expect events_of(edit ride, pedaling, 10).has(:opened(:frame))
 }
 
 // The patch of road is one tile wide, and the front wheel points wide of it.

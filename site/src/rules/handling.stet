@@ -3,7 +3,7 @@
 import math { pi }
 import ./bike { Bike, widest_swing }
 import ./clock { tick }
-import ./latch { Jolt, Latch }
+import ./latch { Jolt, Latch, LatchKind }
 import ./tiles { Ground }
 import ./vector { approach, direction, turn_between }
 
@@ -39,7 +39,15 @@ const fastest_swing = 0.1
 const front_crab = 0.12
 const rear_crab = 0.9
 
-pub fn Latches.open_count(self) -> Int { [@frame, @stem, @seat].count(latch => latch.is_open()) }
+pub fn Latches.get(self, kind: LatchKind) -> Latch {
+  match kind {
+    :frame => @frame
+    :stem => @stem
+    :seat => @seat
+  }
+}
+
+pub fn Latches.open_count(self) -> Int { LatchKind.all.count(kind => @get(kind).is_open()) }
 
 pub fn Latches.are_all_open(self) -> Bool {
   claim result == (@frame is :open and @stem is :open and @seat is :open)

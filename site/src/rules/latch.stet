@@ -9,6 +9,13 @@ pub type Jolt = Int where 0 <= it <= hardest_jolt
 pub type Hold = Int where 1 <= it <= 100
 pub type Warning = Int where 0 <= it <= fair_warning
 
+// The bicycle's three latches, in the order that they're shown and called out.
+pub table LatchKind | label: Str {
+  frame | "Frame"
+  stem | "Stem"
+  seat | "Seat"
+}
+
 // `rattled` counts the ticks for which a latch has rattled, until that amounts to fair warning.
 pub type Latch = open | shut(hold: Hold, rattled: Warning)
 

@@ -1,5 +1,6 @@
 // What each thing sounds like, as notes for sound.stet to play.
 import ./events { Event }
+import ./latch { LatchKind }
 import ./ride { Ride }
 
 pub type Voice = soft | hollow | harsh
@@ -27,15 +28,21 @@ pub fn notes_for(event: Event, ride: Ride) -> List<Note> {
   }
 }
 
-// Each rattling latch ticks at a pitch and a rate of its own, so that they can be told apart.
+// Each latch rattles at a pitch of its own, and with its own number of ticks between clicks, so
+// that they can be told apart.
+table rattle_of(kind: LatchKind) -> (F64, Int) {
+  :frame => (900.0, 13)
+  :stem  => (1550.0, 11)
+  :seat  => (2200.0, 9)
+}
+
 pub fn rattles(ride: Ride) -> List<Note> {
   var notes = List<Note>()
   if ride.outcome() != :riding { return notes }
 
-  latches = [ride.latches.frame, ride.latches.stem, ride.latches.seat]
-  for i, latch in latches {
-    if latch.is_rattling() and ride.ticks_left % (13 - 2 * i) == 0 {
-      pitch = 900.0 + 650.0 * F64(i)
+  for kind in LatchKind.all {
+    (pitch, ticks_apart) = rattle_of(kind)
+    if ride.latches.get(kind).is_rattling() and ride.ticks_left % ticks_apart == 0 {
       notes.push(
         slide(:hollow, pitch, pitch * 0.6, 0.02, 0.006 + ride.motion.speed.abs() / 45000.0)
       )

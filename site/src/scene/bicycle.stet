@@ -2,7 +2,7 @@
 // the paint goes inside it.
 import ../rules/bike { Bike, PartKind }
 import ../rules/handling { Latches }
-import ../rules/latch { Latch }
+import ../rules/latch { Latch, LatchKind }
 import ../rules/vector { Vector }
 import ./svg { through, translate }
 
@@ -20,9 +20,9 @@ pub view Bicycle(bike: Bike, latches: Latches) {
   if parts.first_where(part => part.kind == :head) is some(head) {
     <Hat place={head.capsule.from.toward(head.capsule.to, 0.5)}/>
   }
-  <Lamp name="frame" place={bike.hinge} latch={latches.frame}/>
-  <Lamp name="stem" place={bike.stem_top()} latch={latches.stem}/>
-  <Lamp name="seat" place={bike.seat_post()} latch={latches.seat}/>
+  for kind in LatchKind.all {
+    <Lamp kind={kind} place={lamp_place(bike, kind)} latch={latches.get(kind)}/>
+  }
 }
 
 view Piece(kind: PartKind, line: Str, radius: F64) {
@@ -45,8 +45,16 @@ view Hat(place: Vector) {
   </g>
 }
 
-view Lamp(name: Literal, place: Vector, latch: Latch) {
-  <g class="latch {name} {latch.state().name}" transform={translate(place)}>
+fn lamp_place(bike: Bike, kind: LatchKind) -> Vector {
+  match kind {
+    :frame => bike.hinge
+    :stem => bike.stem_top()
+    :seat => bike.seat_post()
+  }
+}
+
+view Lamp(kind: LatchKind, place: Vector, latch: Latch) {
+  <g class="latch {kind.name} {latch.state().name}" transform={translate(place)}>
     <circle class="lamp" r="5.5"/>
     if latch.is_rattling() {
       <g class="rattle">
