@@ -73,7 +73,7 @@ pub fn drawn_part(tab: BrowserTab, index: Int, layer: Str = "part") -> Capsule {
   Capsule { from: point(ends[0], ends[1]), to: point(ends[2], ends[3]), radius: width / 2.0 }
 }
 
-// Follows the chalk with the arrow keys, going only by what's drawn, until `is_done`.
+// Follows the dots with the arrow keys, going only by what's drawn, until `is_done`.
 pub fn follow_route(tab: BrowserTab, route: Route, is_done: fn() -> Bool) {
   tab.set_frame_rate(30)
   tab.key_down("up")

@@ -143,7 +143,7 @@ test "every latch's needle is at the next jolt" {
   expect ["frame", "stem", "seat"].all(latch => has_needle_at(tab, latch, 28))
 }
 
-// The chalk leads to the yellow strip at 500, hinged and with only the seat shut.
+// The dots lead to the yellow strip at 500, hinged and with only the seat shut.
 test "the gauges warn that the yellow strip will open the seat" {
   set_time_limit(240s)
   tab = ready_for("Ride Monday")

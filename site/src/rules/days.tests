@@ -13,7 +13,7 @@ fn piloted(day: Day, is_hurried: Bool) -> Ride {
   ride
 }
 
-test "following the chalk on Monday ends in an ideal fold" {
+test "following the dots on Monday ends in an ideal fold" {
   expect piloted(:monday, false).is_ideal()
 }
 

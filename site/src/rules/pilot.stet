@@ -1,5 +1,5 @@
-// A rider who follows the chalk line. It rides behind the title, and shows the tests that each day
-// can be won.
+// A rider who follows the dots. It rides behind the title, and shows the tests that each day can be
+// won.
 import ./advice { advice_for }
 import ./handling { Controls }
 import ./ride { Ride }

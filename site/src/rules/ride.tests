@@ -30,7 +30,7 @@ test "a folded bicycle boards if the door is wider than it is, and not if it's n
   expect narrow.motion.bike.is_folded() and narrow.outcome() == :missed
 }
 
-test "folding on the rumble strip is ideal, and folding at the first curb isn't" {
+test "folding on the yellow strip is ideal, and folding at the first curb isn't" {
   expect ridden(at_row(7, 80.0, (9, 9, 9)), pedaling).is_ideal()
   early = ridden(at_row(17, 80.0, (9, 9, 9)), pedaling)
   expect early.outcome() == :boarded and early.motion.bike.is_folded() and not early.is_ideal()

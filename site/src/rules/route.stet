@@ -1,4 +1,4 @@
-// The way to the train, which is chalked on the ground. Nobody has to follow it.
+// The way to the train, which the pink dots mark on the ground. Nobody has to follow it.
 import ./geometry { Capsule }
 import ./vector { Vector }
 

@@ -26,7 +26,7 @@ test "the door is a gap of just its width in the side of the train" {
   expect is_blocked(point(259.0, -22.0)) and is_blocked(point(341.0, -22.0))
 }
 
-test "a curb jolts in both directions, and the rumble strip only on the way in" {
+test "a curb jolts in both directions, and the yellow strip only on the way in" {
   expect town.roughness(center_of(1, 3), center_of(1, 2)) == 1.0
   expect town.roughness(center_of(1, 2), center_of(1, 3)) == 1.0
   expect town.roughness(center_of(1, 3), center_of(2, 3)) == 0.0

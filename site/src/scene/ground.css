@@ -17,7 +17,7 @@
   text-anchor: middle;
 }
 
-.chalk {
+.dots {
   fill: none;
   stroke: #ff6f91;
   stroke-width: 11;

@@ -1,4 +1,4 @@
-// What's underfoot: paving, roads and their curbs, lawns, the platform and the chalk line.
+// What's underfoot: paving, roads and their curbs, lawns, the platform and the dots.
 import ../rules/route { Route }
 import ../rules/tiles { Ground, Tile }
 import ../rules/town { Town, center_of, tile_size }
@@ -19,7 +19,7 @@ pub view Streets(town: Frozen<Town>, route: Route) {
   <path class="lanes" d={lane_marks(town.value)}/>
   <path class="gutters" d={curbs(town.value)}/>
   <path class="curbs" d={curbs(town.value)}/>
-  <path class="chalk" d={through(route.points)}/>
+  <path class="dots" d={through(route.points)}/>
 }
 
 view Textures() {

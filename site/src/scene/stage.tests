@@ -37,10 +37,10 @@ test "curbs are drawn at both ends of the crossing, and not along the open road"
   expect not curb_at(tab, "M 1200.0 3000.0 L 1200.0 3120.0")
 }
 
-test "the chalk runs through each turn, and in at the door" {
+test "the dots run through each turn, and in at the door" {
   tab = ready_for("Ride Monday")
   turns = "300.0 3060.0 L 3660.0 3060.0 L 3660.0 2220.0 L 4140.0 2220.0 L 4140.0 1500.0"
-  expect tab.attribute(css(".chalk"), "d") == "M {turns} L 1020.0 1500.0 L 1020.0 -200.0"
+  expect tab.attribute(css(".dots"), "d") == "M {turns} L 1020.0 1500.0 L 1020.0 -200.0"
 }
 
 test "the arrow shows the course of a crabbing bicycle, and not where it points" {

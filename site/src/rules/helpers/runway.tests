@@ -8,7 +8,7 @@ import ../town { Town, center_of }
 import ../vector { point }
 import ./riding { pedaling, ridden, started }
 
-// There are two curbs and then the rumble strip, all in line with the door.
+// There are two curbs and then the yellow strip, all in line with the door.
 const runway = """
   ===D===
   =======
