@@ -1,13 +1,13 @@
 import icons { Icon }
 import ../rules/days { Day }
-import ../rules/logbook { Catch, Star, has_star }
+import ../rules/logbook { Catch, Logbook, Star, has_star }
 
-// Three stars in a row.
-pub view Stars(day: Day, caught: Catch?) {
-  count = Star.all.count(star => has_star(day, caught, star))
+// A day's three stars in a row.
+pub view Stars(day: Day, logbook: Logbook) {
+  count = Star.all.count(star => logbook.has_earned(day, star))
 
   <span class="stars" role="img" aria-label="{count} of 3 stars">
-    for star in Star.all { <Badge is_won={has_star(day, caught, star)}/> }
+    for star in Star.all { <Badge is_won={logbook.has_earned(day, star)}/> }
   </span>
 }
 

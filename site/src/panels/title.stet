@@ -34,6 +34,6 @@ view Departure(day: Day) {
     <small>
       if @best is some(best) { "{seconds_text(best.ticks_to_spare)} s spare" }
     </small>
-    <Stars day={day} caught={records.logbook.earned(day)}/>
+    <Stars day={day} logbook={records.logbook}/>
   </Button>
 }

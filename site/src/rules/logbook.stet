@@ -29,9 +29,13 @@ pub fn has_star(day: Day, caught: Catch?, star: Star) -> Bool {
   some(best) = caught else return false
   match star {
     :caught => true
-    :brisk => best.ticks_to_spare >= Int(day.brisk) * ticks_per_second
+    :brisk => is_brisk(day, best.ticks_to_spare)
     :ideal => best.is_ideal
   }
+}
+
+fn is_brisk(day: Day, ticks_to_spare: u16) -> Bool {
+  ticks_to_spare >= Int(day.brisk) * ticks_per_second
 }
 
 // The second star is won exactly when the time that the player is shown is enough for it.
@@ -64,28 +68,36 @@ pub fn Logbook.best(self, day: Day) -> Catch? {
   }
 }
 
-// What the day's stars go by, whose two halves may come from different rides. The best ride won't
-// do, since a slow ideal fold would then take away the star for time to spare.
-pub fn Logbook.earned(self, day: Day) -> Catch? {
-  // A day never lacks a star that its best ride would have.
-  claim every star: Star {
-    has_star(day, result, star) or not has_star(day, @best(day), star)
-  }
+// The ticks that the day's quickest catch had to spare, however it ended.
+fn Logbook.most_to_spare(self, day: Day) -> u16? { @days.get(day.name)?.ticks_to_spare }
 
-  entry = try @days.get(day.name)
-  Catch { ticks_to_spare: entry.ticks_to_spare, is_ideal: entry.is_ideal }
+// The second star goes by the quickest catch and not the best, or a slow ideal fold would take it
+// away.
+pub fn Logbook.has_earned(self, day: Day, star: Star) -> Bool {
+  // A day never lacks a star that its best ride would have.
+  claim result or not has_star(day, @best(day), star)
+
+  // It has just the stars that its saved entry shows, whichever version saved it.
+  claim result
+    == (@days.get(day.name) is some(saved) and match star {
+      :caught => true
+      :brisk => saved.ticks_to_spare / 120 >= day.brisk
+      :ideal => saved.is_ideal
+    })
+
+  if star != :brisk { return has_star(day, @best(day), star) }
+  @most_to_spare(day) is some(ticks) and is_brisk(day, ticks)
 }
 
 pub fn Logbook.enter(edit self, day: Day, caught: Catch) {
   // No star is ever lost, and none is given that wasn't earned.
   claim every star: Star {
-    has_star(day, @earned(day), star)
-      == (has_star(day, (old self).earned(day), star) or has_star(day, caught, star))
+    @has_earned(day, star) == ((old self).has_earned(day, star) or has_star(day, caught, star))
   }
 
   // The quickest catch is the better of the old one and this one.
-  spec record = (old self).earned(day)?.ticks_to_spare else 0
-  claim @earned(day) is some(all) and all.ticks_to_spare == max(record, caught.ticks_to_spare)
+  spec record = (old self).most_to_spare(day) else 0
+  claim @most_to_spare(day) == max(record, caught.ticks_to_spare)
 
   // An ideal fold outranks any other ride, and otherwise the quicker one is the best.
   spec held = (old self).best(day) else caught
@@ -97,11 +109,11 @@ pub fn Logbook.enter(edit self, day: Day, caught: Catch) {
     other == day or @days.get(other.name) == (old @days).get(other.name)
   }
 
-  before = @earned(day) else caught
+  most_to_spare = max(@most_to_spare(day) else 0, caught.ticks_to_spare)
   rival = @best(day) else caught
   best = if rank(caught) > rank(rival) { caught } else { rival }
   @days[day.name] = Entry {
-    ticks_to_spare: max(before.ticks_to_spare, caught.ticks_to_spare),
+    ticks_to_spare: most_to_spare,
     is_ideal: best.is_ideal,
     ideal_ticks_to_spare: if best.is_ideal { best.ticks_to_spare } else { none },
   }

@@ -25,7 +25,7 @@ test "a day's best is its quickest ideal ride, and its stars keep the fastest ri
   logbook.enter(:monday, Catch { ticks_to_spare: 900, is_ideal: false })
   logbook.enter(:monday, Catch { ticks_to_spare: 500, is_ideal: false })
   expect logbook.best(:monday) == Catch { ticks_to_spare: 100, is_ideal: true }
-  expect logbook.earned(:monday) == Catch { ticks_to_spare: 900, is_ideal: true }
+  expect logbook.most_to_spare(:monday) == 900 and logbook.has_earned(:monday, :ideal)
   expect logbook.next_day() == :tuesday
 }
 
@@ -42,8 +42,10 @@ fn saved_before(days: [(Day, Catch)]) -> Logbook {
 
 test "an older logbook opens with the same times and stars" (monday: Catch, friday: Catch) {
   logbook = saved_before([(:monday, monday), (:friday, friday)])
-  expect logbook.best(:monday) == monday and logbook.earned(:monday) == monday
-  expect logbook.best(:friday) == friday and logbook.earned(:friday) == friday
+  for (day, saved) in [(Day.monday, monday), (Day.friday, friday)] {
+    expect logbook.best(day) == saved and logbook.most_to_spare(day) == saved.ticks_to_spare
+    expect Star.all.all(star => logbook.has_earned(day, star) == has_star(day, saved, star))
+  }
 }
 
 // An older logbook's day counts as one more ride.
@@ -65,8 +67,7 @@ test "each day's best and stars agree with a list of every ride" (
     contenders = if folds.is_empty() { catches } else { folds }
     expect logbook.best(day) == contenders.max_by(caught => caught.ticks_to_spare)
     for star in Star.all {
-      expect has_star(day, logbook.earned(day), star)
-        == catches.any(caught => has_star(day, caught, star))
+      expect logbook.has_earned(day, star) == catches.any(caught => has_star(day, caught, star))
     }
   }
 }
@@ -142,5 +143,5 @@ test "a quick ride earns the second star, before or after a slow perfect fold" {
   }
 
   expect logbook.best(:monday) == perfect(20)
-  expect Star.all.all(star => has_star(:monday, logbook.earned(:monday), star))
+  expect Star.all.all(star => logbook.has_earned(:monday, star))
 }
