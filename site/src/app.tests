@@ -1,6 +1,5 @@
 import test_tabs { BrowserTab, becomes_true, css, open_tab, role, wait }
-import ./playing { Silence, drawn_part, follow_route, hinge, ready_for }
-import ./rules/handling { Controls }
+import ./playing { Silence, follow_route, hinge, is_muted, ready_for }
 import ./rules/days { Day }
 import ./sound { Speaker }
 
@@ -19,24 +18,6 @@ test "behind the title, the pilot shakes the frame loose" {
   expect tab.count(css(".latch.frame.rattling .rattle")) == 1
   wait(1s)
   expect tab.count(css(".latch.frame.open")) == 1 and tab.count(css(".latch.frame .rattle")) == 0
-}
-
-test "the drawn shape is the shape that collides, straight or bent" {
-  tab = ready_for("Ride Monday")
-  var ride = Day.monday.ride()
-  tab.key_down("up")
-  for _ in 0..8 {
-    wait(500ms)
-    while ride.motion.bike.hinge.x < hinge(tab).x - 0.06 { ride.step(Controls { pedal: true }) }
-    expect tab.count(css(".part")) == ride.motion.bike.parts().size
-    for i, part in ride.motion.bike.parts() {
-      drawn = drawn_part(tab, i)
-      expect (drawn.from - part.capsule.from).length() < 0.08
-      expect (drawn.to - part.capsule.to).length() < 0.08 and drawn.radius == part.capsule.radius
-    }
-  }
-
-  expect ride.motion.bike.bend > 0.5
 }
 
 test "the bicycle waits for the player, goes while a key is held, and steers the way it's told" {
@@ -212,14 +193,9 @@ test "holding Escape down leaves the ride paused" {
 }
 
 // All that a key can switch.
-fn switches(tab: BrowserTab) -> (Int, Int, Text?) {
-  muted = if tab.count(css(".buttons")) == 0 {
-    none
-  } else {
-    tab.attribute(css(".buttons [aria-pressed]"), "aria-pressed")
-  }
-
-  (tab.count(role(:dialog)), tab.count(css(".title")), muted)
+fn switches(tab: BrowserTab) -> (Int, Bool, Bool) {
+  is_on_title = tab.count(css(".title")) == 1
+  (tab.count(role(:dialog)), is_on_title, not is_on_title and is_muted(tab))
 }
 
 test "a key that's held down does no more than one that's pressed, wherever the focus is" {

@@ -50,7 +50,9 @@ pub fn hinge(tab: BrowserTab) -> Vector { lamp(tab, "frame") }
 pub fn holds(tab: BrowserTab) -> List<Text> { tab.texts(css(".hold b")) }
 
 pub fn is_muted(tab: BrowserTab) -> Bool {
-  tab.attribute(css(".buttons [aria-pressed]"), "aria-pressed") == "true"
+  pressed = tab.attribute(css("[aria-label=Mute]"), "aria-pressed")
+  expect pressed == "true" or pressed == "false"
+  pressed == "true"
 }
 
 // Where the arrow in front of the bicycle points.

@@ -1,5 +1,5 @@
 import test_tabs { BrowserTab, becomes_true, css, role, wait }
-import ../playing { Silence, follow_route, hinge, holds, ready_for }
+import ../playing { Silence, follow_route, hinge, holds, is_muted, ready_for }
 import ../rules/days { Day }
 import ../sound { Speaker }
 
@@ -248,11 +248,11 @@ test "muting is remembered, and Space then bursts without pressing the button ag
   tab.click("Mute")
   tab.press("space")
   wait(300ms)
-  expect tab.attribute("Mute", "aria-pressed") == "true"
+  expect is_muted(tab)
   expect tab.texts(css(".legs small")) == ["go go go"]
   tab.reload()
   tab.click("Ride Monday")
-  expect tab.attribute("Mute", "aria-pressed") == "true"
+  expect is_muted(tab)
   tab.press("m")
-  expect tab.attribute("Mute", "aria-pressed") == "false"
+  expect not is_muted(tab)
 }

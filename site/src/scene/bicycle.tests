@@ -2,6 +2,7 @@ import test_tabs { BrowserTab, css, open_tab, wait }
 import ../playing { Silence, drawn_part, hinge, lamp, ready_for }
 import ../rules/days { Day }
 import ../rules/geometry { Bounds, Capsule, Solid, around }
+import ../rules/helpers/riding { pedaling }
 import ../rules/pilot { Pilot }
 import ../rules/ride { Ride }
 import ../rules/tiles { Tile }
@@ -49,6 +50,19 @@ fn expect_solids_drawn(tab: BrowserTab, ride: Ride, vicinity: Bounds) {
   for solid in ride.town.solids {
     if solid.bounds().meets(vicinity) { expect tab.count(footprint_of(solid)) == 1 }
   }
+}
+
+test "the drawn shape is the shape that collides, straight or bent" {
+  tab = ready_for("Ride Monday")
+  var ride = Day.monday.ride()
+  tab.key_down("up")
+  for _ in 0..8 {
+    wait(500ms)
+    while ride.motion.bike.hinge.x < hinge(tab).x - 0.06 { ride.step(pedaling) }
+    expect_bicycle_drawn(tab, ride)
+  }
+
+  expect ride.motion.bike.bend > 0.5
 }
 
 fn stage_of(fold: F64) -> Str {
