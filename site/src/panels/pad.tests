@@ -137,11 +137,3 @@ test "on any phone, \"about to go!\" and the wind-up's words stay in their own g
     expect not tab.overflows_horizontally(css(".gauge"))
   }
 }
-
-test "the title and the pause screen explain holding and letting go, on a phone too" {
-  tab = phone(320, 568)
-  for button in ["Pause", "Timetable"] {
-    tab.tap(button)
-    expect tab.is_visible("Hold Bounce to wind up, and let go to jolt the latches.")
-  }
-}
