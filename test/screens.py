@@ -1,5 +1,8 @@
 #!/usr/bin/env -S python3 -B
-"""Checks that a ride can be seen and played on small screens, and with larger text."""
+"""Checks that a ride can be seen and played on small screens, and with larger text.
+
+A Stet test can't set the font size. site/src/panels/layout.tests has the checks that don't need to.
+"""
 import itertools
 import json
 import os

@@ -52,7 +52,7 @@ pub fn Camera.beside_title(self, window: Vector) -> Camera {
 
 // The most that the advice, the gauges and the thumb pads cover of a window's bottom, in pixels.
 // Each figure is the height of one layout of panels/dashboard.css, measured with the longest advice
-// in its narrowest window and rounded up to a ten. A test in Chromium holds the page to them.
+// in its narrowest window and rounded up to a ten. panels/layout.tests holds the page to them.
 pub fn dashboard_depth(window: Vector) -> F64 {
   // Three lines of advice (60) on two rows of gauges (95) on the pads (102), with 19 of space.
   if window.x <= window.y { return 280.0 }

@@ -1,4 +1,4 @@
-import test_tabs { BrowserTab, css, wait }
+import test_tabs { BrowserTab, css, open_tab, wait }
 import ../playing { Silence, follow_route, hinge, lamp, on_screen, ready_for }
 import ../rules/days { Day }
 import ../rules/geometry { Bounds, around }
@@ -21,6 +21,12 @@ fn area_of(tab: BrowserTab, target: Str) -> Bounds {
 
 fn curb_at(tab: BrowserTab, path: Str) -> Bool {
   tab.attribute(css(".curbs"), "d") is some(curbs) and curbs.contains(path)
+}
+
+test "the houses and cars near the start are drawn, and not the far ones" {
+  tab = open_tab("/")
+  expect tab.count(css(".solid.car")) == 1
+  expect 10 < tab.count(css(".solid.house")) < 60
 }
 
 // The car is on columns 5 to 7 of row 26, and stands 4 in from the edges of its tiles.
