@@ -11,9 +11,9 @@ pub type Warning = Int where 0 <= it <= fair_warning
 
 // The bicycle's three latches, in the order that they're shown and called out.
 pub table LatchKind | label: Str {
-  frame | "Frame"
-  stem | "Stem"
-  seat | "Seat"
+  frame             | "Frame"
+  stem              | "Stem"
+  seat              | "Seat"
 }
 
 // `rattled` counts the ticks for which a latch has rattled, until that amounts to fair warning.
